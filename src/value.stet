@@ -1,0 +1,101 @@
+// What a field's bits mean, and what can be said when only some of them are known.
+//
+// Bits are listed lowest first. In a partly known value, a bit that isn't known is none.
+import codec
+import ./span { get_bit, set_bit }
+
+// A signed number is in two's complement.
+pub type Kind = unsigned | signed | bytes
+
+pub data Format { kind: Kind, width: Size }
+  where width >= 1, if kind is :bytes { width % 8 == 0 } else { width <= 64 }
+
+// Both ends are included.
+pub data Range { low: i128, high: i128 }
+
+// Returns the value, if every one of its bits is known.
+pub fn determined(partial: [Bool?]) -> List<Bool>? {
+  var bits = List<Bool>()
+  for bit in partial { bits.push(try bit) }
+  bits
+}
+
+// Returns the least and the greatest number that agree with the known bits, or none for bytes.
+pub fn Format.range(self, partial: [Bool?]) -> Range? {
+  require partial.size == @width
+
+  if @kind is :bytes { return none }
+  least = List.filled_by(@width, bit => partial[bit] else @is_sign(bit))
+  greatest = List.filled_by(@width, bit => partial[bit] else (not @is_sign(bit)))
+  Range { low: @number(least), high: @number(greatest) }
+}
+
+// Returns the same value in another format, or none if that format can't hold it.
+pub fn Format.convert(self, bits: [Bool], to: Format) -> List<Bool>? {
+  require bits.size == @width
+
+  if self == to { return copy bits }
+  if @kind is :bytes or to.kind is :bytes { return none }
+  to.encode(@number(bits))
+}
+
+// Reads a value as a log gives it, or returns none if it's malformed or doesn't fit. A number is in
+// decimal, or is its bits in hex after 0x. Bytes are in hex after 0x, in the record's order.
+pub fn Format.parse(self, text: Str) -> List<Bool>? {
+  hex = text.strip_prefix("0x")
+  if @kind is :bytes {
+    bytes = try codec.from_hex(try hex)
+    if 8 * bytes.size != @width { return none }
+    return List.filled_by(@width, place => get_bit(bytes, place))
+  }
+
+  if hex is some(digits) {
+    return Format { kind: :unsigned, width: @width }.encode(try parse_hex(digits))
+  }
+
+  @encode(i128.parse(text) catch _ { return none })
+}
+
+// Writes a value as `parse` reads it.
+pub fn Format.show(self, bits: [Bool]) -> Text {
+  require bits.size == @width
+
+  if @kind is not :bytes { return "{@number(bits)}" }
+  var bytes = List.filled(@width / 8, u8(0))
+  for place, is_set in bits { set_bit(edit bytes, place, is_set) }
+  "0x{codec.hex(bytes)}"
+}
+
+fn Format.is_sign(self, bit: Int) -> Bool { @kind is :signed and bit == @width - 1 }
+
+fn Format.number(self, bits: [Bool]) -> i128 {
+  require @kind is not :bytes, bits.size == @width
+
+  var number = i128(0)
+  for bit in reverse 0..@width {
+    digit = Int(bits[bit])
+    number = 2 * number + if @is_sign(bit) { -digit } else { digit }
+  }
+
+  number
+}
+
+// Returns none if the number doesn't fit, which is when its low bits read back as another.
+fn Format.encode(self, number: i128) -> List<Bool>? {
+  require @kind is not :bytes
+
+  word = u64.wrap(number)
+  bits = List.filled_by(@width, bit => (word >> bit) & 1 == 1)
+  if @number(bits) == number { bits } else { none }
+}
+
+// Returns none unless the digits are a number of at most 64 bits.
+fn parse_hex(digits: Str) -> u64? {
+  if digits.is_empty() { return none }
+  var number = u64(0)
+  for byte in digits.bytes {
+    number = (try number.checked_mul(16)) + u64(try byte.to_digit(16))
+  }
+
+  number
+}
