@@ -1,0 +1,61 @@
+fn mistake_in(text: Str) -> Text {
+  _ = parse(text) catch e { return "{e.line}: {e.message}" }
+  "none"
+}
+
+test "every form of field is read" {
+  layout = parse("""
+    # The real scanner
+    size 0x10
+
+    gain    0x02  i16be
+    mode    6     u24le  bits 7-9  # A comment
+    lamp    6     u8     bits 0
+    serial  10    bytes  6
+    """)
+
+  expect layout.size == 16
+  expect layout.fields.map(field => field.name) == ["gain", "mode", "lamp", "serial"]
+  expect layout.fields.map(field => field.format.kind) == [:signed, :unsigned, :unsigned, :bytes]
+  expect layout.fields.map(field => field.span) == [
+    Span { offset: 2, size: 2, order: :big, low_bit: 0, width: 16 },
+    Span { offset: 6, size: 3, order: :little, low_bit: 7, width: 3 },
+    Span { offset: 6, size: 1, order: :little, low_bit: 0, width: 1 },
+    Span { offset: 10, size: 6, order: :little, low_bit: 0, width: 48 },
+  ]
+  expect layout.find("lamp") == 2 and layout.find("Lamp") is none
+}
+
+test "a file from Windows is read" {
+  expect parse("\u{feff}size 1\r\nsize 0 u8\r\n").find("size") == 0
+}
+
+test "a layout starts with its size" {
+  expect mistake_in(each("", "gain 0 u8", "size")) == "1: {expected_size}"
+  expect mistake_in("\nsize -1") == "2: expected a number of bytes below 4 GiB, but found -1"
+  expect mistake_in("size 0x100000000").starts_with("1: expected a number of bytes")
+}
+
+test "fields have to be distinct, apart and inside the record" {
+  expect mistake_in("size 2\na 0 u8\na 1 u8") == "3: there's already a field called a"
+  expect mistake_in("size 2\na 1 u16le") == "2: a runs past the end of the record"
+  expect mistake_in("size 2\na 0xffffffff bytes 0xffffffff")
+    == "2: a runs past the end of the record"
+  expect mistake_in("size 2\na 0 u16be bits 8\nb 0 u8 bits 0-3") == "3: b overlaps a"
+  expect mistake_in("size 2\na 0 u16le bits 8\nb 0 u8 bits 0-3") == "none"
+}
+
+test "a malformed field is refused" {
+  expect mistake_in("size 9\na 0 {each("u16", "u8le", "u12le", "u72be", "f32le", "bytes")}")
+    .starts_with("2: expected a type")
+  expect mistake_in("size 9\na 0 u8 bits {each("8", "3-2", "0-8", "-1", "1-", "x")}")
+    .starts_with("2: expected bits LOW-HIGH within 0-7")
+  expect mistake_in("size 9\na 0 bytes 0") == "2: a has no bytes"
+  expect mistake_in("size 9\na 0").starts_with("2: expected NAME OFFSET TYPE")
+}
+
+test "a damaged layout is read or refused, and never panics" (position: u8, byte: u8) {
+  var text = copy "size 16\na 0x2 i16be\nb 6 u24le bits 7-9\nc 10 bytes 6".bytes
+  text[Int(position) % text.size] = byte
+  _ = mistake_in(text.utf8_lossy())
+}
