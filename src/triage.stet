@@ -1,0 +1,160 @@
+// Sorts a record's real fields into untouched, recoverable and lost, and repairs those it can.
+//
+// A field's right value is the one that it would hold if the utility had used the real layout: the
+// value last put in the setting of the same name, or else its original value.
+import ./edit_log { Edit }
+import ./layout { Field, Layout }
+import ./replay { Replay }
+import ./span { Span }
+import ./value { Format, Range }
+
+pub type Layouts {
+  pub readonly real: Layout,
+  pub readonly wrong: Layout,
+  settings: List<Size?>,  // for each real field, the wrong layout's field of the same name
+  agrees: List<Bool>,     // for each setting, whether the real field has the same place and type
+}
+
+pub fn Layouts.new(take real: Layout, take wrong: Layout) -> Layouts {
+  settings = real.fields.map(field => wrong.find(field.name))
+  agrees = wrong.fields.map(setting => {
+    index = real.find(setting.name) else return false
+    field = real.fields[index]
+    field.format == setting.format and field.span.coincides(setting.span)
+  })
+
+  Layouts { real, wrong, settings, agrees }
+}
+
+pub type Verdict =
+  | untouched
+  | missed(Remedy)   // It's untouched too, but an edit that was meant for it went elsewhere.
+  | damaged(Remedy)  // It's recoverable or lost, according to the remedy.
+
+pub type Remedy = recovered(List<Bool>) | measure(Loss)
+
+// `edited` bounds the value that the field's last edit was meant to give it. Bytes have no ranges.
+pub data Loss { reason: Reason, original: Range?, edited: Range? }
+
+pub table Reason    | message: Str {
+  overwritten       | "overwritten"
+  edit_lost         | "the edited value didn't survive"
+  edit_does_not_fit | "the edited value doesn't fit the real field"
+  no_such_source    | "copied from a setting that this model lacks"
+}
+
+// Returns a verdict for each field of the real layout, in order.
+pub fn triage(layouts: Layouts, damaged: [u8], edits: [Edit]) -> List<Verdict> {
+  require damaged.size == layouts.real.size
+
+  history = replay.replay(damaged, edits)
+  intents = intents_of(layouts, edits)
+  strays = stray_spans(layouts, edits)
+  List.filled_by(layouts.real.fields.size, index => {
+    field = layouts.real.fields[index]
+    intent = edited_intent(intents, layouts.settings[index])
+    if strays.any(stray => stray.overlaps(field.span)) {
+      return :damaged(remedy_for(layouts, history, field, intent))
+    }
+
+    if intent is none { return :untouched }
+    remedy = remedy_for(layouts, history, field, intent)
+    is_right = remedy is :recovered(bits) and bits == field.span.read(damaged)
+    if is_right { :untouched } else { :missed(remedy) }
+  })
+}
+
+// Writes each recovered value into its damaged field. A lost field is left as it was found.
+pub fn repair(real: Layout, damaged: [u8], verdicts: [Verdict]) -> List<u8> {
+  require damaged.size == real.size, verdicts.size == real.fields.size
+
+  var repaired = copy damaged
+  for index, verdict in verdicts {
+    if verdict is :damaged(:recovered(bits)) { real.fields[index].span.write(edit repaired, bits) }
+  }
+
+  repaired
+}
+
+// Returns the span of each setting that had a stray write. A write isn't stray if the layouts agree
+// on its setting, unless it copies a value that was itself read from or written to the wrong place.
+fn stray_spans(layouts: Layouts, edits: [Edit]) -> List<Span> {
+  var holds_right_value = copy layouts.agrees, strays = Map<Size, Span>()
+  for change in edits {
+    target = change.target
+    has_right_source = if change.source is some(from) {
+      holds_right_value[from.index]
+    } else {
+      true
+    }
+
+    holds_right_value[target.index] = layouts.agrees[target.index] and has_right_source
+    if not holds_right_value[target.index] { strays[target.index] = target.span }
+  }
+
+  strays.values()
+}
+
+// The value that a setting is meant to hold: the one entered for `setting` by the edit at position
+// `step`, or with no step, the original value of the real field that has that setting's name.
+data Intent { setting: Size, step: Size? }
+
+// Returns each setting's intent after all of the edits.
+fn intents_of(layouts: Layouts, edits: [Edit]) -> List<Intent> {
+  var intents = List.filled_by(layouts.wrong.fields.size, setting => Intent { setting, step: none })
+  for step, change in edits {
+    setting = change.target.index
+    intents[setting] = if change.source is some(from) {
+      intents[from.index]
+    } else {
+      Intent { setting, step }
+    }
+  }
+
+  intents
+}
+
+// Returns none if the field is meant to hold its own original value.
+fn edited_intent(intents: [Intent], namesake: Size?) -> Intent? {
+  setting = try namesake
+  intent = intents[setting]
+  if intent == (Intent { setting, step: none }) { none } else { intent }
+}
+
+// What's known of a value.
+data Partial { format: Format, bits: List<Bool?> } where bits.size == format.width
+
+fn Partial.range(self) -> Range? { @format.range(@bits) }
+
+fn original_value(history: Replay, field: Field) -> Partial {
+  Partial { format: field.format, bits: history.original(field.span) }
+}
+
+// Returns none if the value was to be copied from a setting that the real layout doesn't have.
+fn intended_value(layouts: Layouts, history: Replay, intent: Intent) -> Partial? {
+  setting = layouts.wrong.fields[intent.setting]
+  if intent.step is some(step) {
+    return Partial { format: setting.format, bits: history.entered(step, setting.format.width) }
+  }
+
+  original_value(history, layouts.real.fields[try layouts.real.find(setting.name)])
+}
+
+fn remedy_for(layouts: Layouts, history: Replay, field: Field, intent: Intent?) -> Remedy {
+  original = original_value(history, field)
+  meant = intent else {
+    bits = value.determined(original.bits) else return measure(:overwritten, original, none)
+    return :recovered(bits)
+  }
+
+  edited =
+    intended_value(layouts, history, meant) else return measure(:no_such_source, original, none)
+  bits = value.determined(edited.bits) else return measure(:edit_lost, original, edited.range())
+  converted = edited.format.convert(bits, field.format)
+    else return measure(:edit_does_not_fit, original, edited.range())
+  :recovered(converted)
+}
+
+fn measure(reason: Reason, original: Partial, edited: Range?) -> Remedy {
+  :measure(Loss { reason, original: original.range(), edited })
+}

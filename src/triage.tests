@@ -1,0 +1,96 @@
+// The fields of each layout, and the log's rows as `setting,old,new,copied_from`.
+data Case { real: Text, wrong: Text, log: Text, damaged: List<u8> }
+
+data Outcome { verdicts: List<Text>, repaired: List<u8> }
+
+fn Case.outcome(self) -> Outcome {
+  layouts = Layouts(
+    layout.parse("size {@damaged.size}\n{@real.replace(";", "\n")}"),
+    layout.parse("size 16\n{@wrong.replace(";", "\n")}"),
+  )
+
+  rows = @log.words().map(row => "r,{row}\n").join("")
+  log = edit_log.parse("record,setting,old,new,copied_from\n{rows}", layouts.wrong)
+  verdicts = triage(layouts, @damaged, log.get("r") else [])
+  Outcome {
+    verdicts: List.filled_by(verdicts.size, i => describe(verdicts[i], layouts.real.fields[i])),
+    repaired: repair(layouts.real, @damaged, verdicts),
+  }
+}
+
+fn describe(verdict: Verdict, field: Field) -> Text {
+  match verdict {
+    :untouched => "untouched"
+    :missed(remedy) => "missed {describe_remedy(remedy, field)}"
+    :damaged(remedy) => describe_remedy(remedy, field)
+  }
+}
+
+fn describe_remedy(remedy: Remedy, field: Field) -> Text {
+  match remedy {
+    :recovered(bits) => field.format.show(bits)
+    :measure(loss) =>
+      "{loss.reason.name}{bounds("was", loss.original)}{bounds("edited", loss.edited)}"
+  }
+}
+
+fn bounds(label: Str, range: Range?) -> Text {
+  if range is some(known) { " {label} {known.low}..{known.high}" } else { "" }
+}
+
+const two_bytes = "a 0 u8; b 1 u8"
+const swapped = "b 0 u8; a 1 u8"
+
+test "values written in each other's places are put back" {
+  expect Case { real: two_bytes, wrong: swapped, log: "a,,, b,,,", damaged: [2, 1] }.outcome()
+    == Outcome { verdicts: ["1", "2"], repaired: [1, 2] }
+}
+
+test "a field that an edit missed is left alone, and its value is reported" {
+  expect Case { real: two_bytes, wrong: swapped, log: "a,,,", damaged: [7, 1] }.outcome()
+    == Outcome { verdicts: ["missed 1", "overwritten was 0..255"], repaired: [7, 1] }
+}
+
+test "a logged old value restores the field that was hit" {
+  expect Case { real: two_bytes, wrong: swapped, log: "a,9,,", damaged: [1, 1] }.outcome()
+    == Outcome { verdicts: ["untouched", "9"], repaired: [1, 9] }
+}
+
+test "a write where the layouts agree isn't stray" {
+  agreeing = Case { real: two_bytes, wrong: "a 0 u16be bits 8-15", log: "a,,,", damaged: [1, 2] }
+  expect agreeing.outcome() == Outcome { verdicts: ["untouched", "untouched"], repaired: [1, 2] }
+}
+
+test "a copy from the wrong place is stray, even where the layouts agree" {
+  expect Case {
+    real: "a 0 u8; b 1 u8; c 2 u8",
+    wrong: "a 0 u8; b 2 u8",
+    log: "a,,,b",
+    damaged: [3, 2, 3],
+  }.outcome() == Outcome { verdicts: ["2", "untouched", "untouched"], repaired: [2, 2, 3] }
+}
+
+test "a partly overwritten number gets a range" {
+  hit = Case { real: "a 0 i16be", wrong: "x 1 u8", log: "x,,,", damaged: [0xff, 5] }
+  expect hit.outcome() == Outcome { verdicts: ["overwritten was -256..-1"], repaired: [0xff, 5] }
+  expect Case { ..hit, real: "a 0 bytes 2" }.outcome().verdicts == ["overwritten"]
+}
+
+test "a value is converted to the real field's byte order, width and sign" {
+  narrow = Case { real: "a 0 i24be", wrong: "a 0 i16le", log: "a,,,", damaged: [0xfe, 0xff, 0] }
+  expect narrow.outcome() == Outcome { verdicts: ["-2"], repaired: [0xff, 0xff, 0xfe] }
+  expect Case { ..narrow, real: "a 1 u16le" }.outcome().verdicts
+    == ["edit_does_not_fit was 0..255 edited -2..-2"]
+}
+
+test "a value that ran off the end is lost unless it was logged" {
+  cut = Case { real: "a 0 u16be", wrong: "a 1 u16be", log: "a,,,", damaged: [1, 2] }
+  expect cut.outcome().verdicts == ["edit_lost was 256..511 edited 512..767"]
+  expect Case { ..cut, log: "a,,515," }.outcome() == Outcome { verdicts: ["515"], repaired: [2, 3] }
+}
+
+test "a copy from a setting that the model lacks is lost, unless someone had entered it" {
+  copied = Case { real: "a 0 u8", wrong: "a 0 u8; x 1 u8", log: "a,,,x", damaged: [4, 4] }
+  expect copied.outcome().verdicts == ["no_such_source was 0..255"]
+  expect Case { ..copied, log: "x,,, a,,,x" }.outcome().verdicts == ["4"]
+}
