@@ -1,0 +1,148 @@
+// The CSV files and the summary that the service manager reads.
+import csv
+import ./layout { Field, Layout }
+import ./triage { Loss, Verdict }
+import ./value { Range }
+
+pub type Report {
+  real: read Layout,
+  fields: csv.Writer,
+  recovered: csv.Writer,
+  remeasure: csv.Writer,
+  skipped: csv.Writer,
+  counts: Counts = Counts {},
+}
+
+data Counts {
+  records: Int = 0,
+  untouched: Int = 0,
+  recoverable: Int = 0,
+  lost: Int = 0,
+  missed: Int = 0,
+  remeasure: Int = 0,
+  skipped: Int = 0,
+}
+
+pub fn Report.new(real: read Layout) -> Report {
+  Report {
+    real,
+    fields: sheet(["record"] + real.fields.map(field => field.name)),
+    recovered: sheet(["record", "field", "found", "recovered", "written"]),
+    remeasure: sheet([
+      "record", "field", "reason", "original_low", "original_high", "edited_low", "edited_high",
+    ]),
+    skipped: sheet(["record", "reason"]),
+  }
+}
+
+pub fn Report.add(edit self, record: Str, damaged: [u8], verdicts: [Verdict]) {
+  require verdicts.size == @real.fields.size
+
+  @counts.records += 1
+  @fields.write_cell(record)
+  for index, verdict in verdicts {
+    @add_status(verdict)
+    field = @real.fields[index]
+    match verdict {
+      :untouched => {}
+      :damaged(:recovered(bits)) => @add_recovered(record, field, damaged, bits, "yes")
+      :missed(:recovered(bits)) => {
+        @counts.missed += 1
+        @add_recovered(record, field, damaged, bits, "no")
+      }
+      :damaged(:measure(loss)) | :missed(:measure(loss)) => @add_loss(record, field, loss)
+    }
+  }
+
+  @fields.end_row()
+}
+
+// Notes a record for which no repaired copy is written.
+pub fn Report.skip(edit self, record: Str, reason: Str) {
+  @counts.skipped += 1
+  @skipped.write_row([record, reason])
+}
+
+pub fn Report.has_skipped(self) -> Bool { @counts.skipped > 0 }
+
+// Returns each file's name and text, and leaves only the summary in the report.
+pub fn Report.take_files(edit self) -> List<(Text, Text)> {
+  [
+    ("fields.csv", @fields.take_text()),
+    ("recovered.csv", @recovered.take_text()),
+    ("remeasure.csv", @remeasure.take_text()),
+    ("skipped.csv", @skipped.take_text()),
+  ]
+}
+
+pub fn Report.summary(self) -> Text {
+  counts = @counts
+  var text = "{counts.records.with_noun("record", "records")}: "
+    + "{counts.untouched.with_noun("field", "fields")} untouched, "
+    + "{counts.recoverable.with_commas()} recoverable, {counts.lost.with_commas()} lost\n"
+    + "{counts.remeasure.with_noun("value", "values")} to measure again, in remeasure.csv\n"
+  if counts.missed > 0 {
+    text.add("{counts.missed.with_noun("missed edit", "missed edits")} recovered but not written, ")
+    text.add("in recovered.csv\n")
+  }
+
+  if counts.skipped > 0 {
+    text.add("{counts.skipped.with_noun("record", "records")} skipped, in skipped.csv\n")
+  }
+
+  text
+}
+
+fn Report.add_status(edit self, verdict: Verdict) {
+  match verdict {
+    :untouched | :missed(_) => {
+      @counts.untouched += 1
+      @fields.write_cell("untouched")
+    }
+    :damaged(:recovered(_)) => {
+      @counts.recoverable += 1
+      @fields.write_cell("recoverable")
+    }
+    :damaged(:measure(_)) => {
+      @counts.lost += 1
+      @fields.write_cell("lost")
+    }
+  }
+}
+
+fn Report.add_recovered(
+  edit self,
+  record: Str,
+  field: Field,
+  damaged: [u8],
+  bits: [Bool],
+  written: Str,
+) {
+  found = field.format.show(field.span.read(damaged))
+  @recovered.write_row([record, field.name, found, field.format.show(bits), written])
+}
+
+fn Report.add_loss(edit self, record: Str, field: Field, loss: Loss) {
+  @counts.remeasure += 1
+  (original_low, original_high) = ends_of(loss.original)
+  (edited_low, edited_high) = ends_of(loss.edited)
+  @remeasure.write_row([
+    record,
+    field.name,
+    loss.reason.message,
+    original_low,
+    original_high,
+    edited_low,
+    edited_high,
+  ])
+}
+
+fn ends_of(range: Range?) -> (Text, Text) {
+  if range is some(known) { ("{known.low}", "{known.high}") } else { ("", "") }
+}
+
+fn sheet(header: [Text]) -> csv.Writer {
+  var writer = csv.Writer.for_programs(',', line_ending: :lf)
+  writer.write_row(header)
+  writer
+}

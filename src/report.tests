@@ -1,0 +1,49 @@
+import ./layout
+
+test "each verdict goes in the files that it belongs in" {
+  real = layout.parse("size 5\na 0 u8\nb 1 i8\nc 2 bytes 1\nd 3 u8\ne 4 i8")
+  ones = List.filled(8, true)
+  range = Range { low: -8, high: 7 }
+  var report = Report(real)
+  report.add(
+    "one",
+    [1, 2, 3, 4, 5],
+    [
+      :untouched,
+      :damaged(:recovered(ones)),
+      :damaged(:measure(Loss { reason: :overwritten, original: none, edited: none })),
+      :missed(:recovered(ones)),
+      :missed(:measure(Loss {
+        reason: :edit_lost,
+        original: Range { low: 5, high: 5 },
+        edited: range,
+      })),
+    ],
+  )
+
+  expect not report.has_skipped()
+  report.skip("two", "too short, by far")
+  expect report.has_skipped()
+
+  expect report.take_files() == [
+    ("fields.csv", "record,a,b,c,d,e\none,untouched,recoverable,lost,untouched,untouched\n"),
+    ("recovered.csv", "record,field,found,recovered,written\none,b,2,-1,yes\none,d,4,255,no\n"),
+    (
+      "remeasure.csv",
+      """
+        record,field,reason,original_low,original_high,edited_low,edited_high
+        one,c,overwritten,,,,
+        one,e,the edited value didn't survive,5,5,-8,7
+
+        """,
+    ),
+    ("skipped.csv", "record,reason\ntwo,\"too short, by far\"\n"),
+  ]
+
+  expect report.summary().lines() == [
+    "1 record: 3 fields untouched, 1 recoverable, 1 lost",
+    "2 values to measure again, in remeasure.csv",
+    "1 missed edit recovered but not written, in recovered.csv",
+    "1 record skipped, in skipped.csv",
+  ]
+}
