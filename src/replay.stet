@@ -14,6 +14,13 @@ pub type Origin =
 // doesn't fit, or none if the record's own bytes show that a logged copy wasn't made.
 pub data Contradiction { line: Size? }
 
+pub Contradiction is Shown {
+  fn text(self) -> Text {
+    line = @line else return "it doesn't show a copy that the log says was made"
+    "line {line} of the log contradicts it or an earlier line"
+  }
+}
+
 // Where each bit of a record has come from. What's written past the record's end is dropped.
 type Trace { size: Size, written: Map<Size, Origin> = Map() }
 

@@ -1,0 +1,70 @@
+// Reads the service manager's files.
+import io
+import ./edit_log { Edit }
+import ./layout
+import ./mistake { Mistake }
+import ./triage { Layouts }
+
+// The run can't go ahead with these inputs.
+pub data Unusable { message: Text }
+
+// One record can't be worked on, though the others may be.
+pub data Skipped { reason: Text }
+
+pub type Inputs {
+  pub readonly layouts: Layouts,
+  pub readonly names: List<Text>,  // the records' names, sorted
+  folder: io.Folder,
+  edits: Map<Text, List<Edit>>,
+}
+
+pub fn load(real: Path, wrong: Path, log: Path, records: Path) -> Inputs fails Unusable {
+  {
+    layouts = Layouts(parse_file(real, layout.parse), parse_file(wrong, layout.parse))
+    edits = parse_file(log, text => edit_log.parse(text, layouts.wrong))
+    folder = io.Folder.open_to_read(records)
+    names = folder.list_names()
+
+    // A mistyped name would leave a damaged record looking untouched, so it stops the whole run.
+    present = Set.of(names)
+    for name, changes in edits {
+      if not present.has(name) {
+        fail located(log, Mistake { line: changes[0].line, message: "there's no record {name}" })
+      }
+    }
+
+    Inputs { layouts, names, folder, edits }
+  } catch io.Error(e) {
+    fail Unusable { message: e.unquoted() }
+  }
+}
+
+pub fn Inputs.edits_of(self, name: Str) -> [Edit] { @edits.get(name) else [] }
+
+// A failure to read stops the run, since it says nothing about the record and may not happen again.
+pub fn Inputs.read_record(self, name: Str) -> List<u8> fails Skipped | Unusable {
+  size = @layouts.real.size
+  record = @folder.read(name, max_bytes: size) catch e {
+    match e.reason {
+      :too_large => fail wrong_size(size)
+      :is_folder | :link | :not_file => fail Skipped { reason: "it isn't a regular file" }
+      else => fail Unusable { message: e.unquoted() }
+    }
+  }
+
+  if record.size != size { fail wrong_size(size) }
+  record
+}
+
+fn wrong_size(size: Int) -> Skipped {
+  Skipped { reason: "the real layout has {size.with_noun("byte", "bytes")} but this file doesn't" }
+}
+
+fn parse_file<T: Owned>(path: Path, parse: fn(Str) -> T fails Mistake) -> T {
+  text = io.read_text(path)
+  parse(text) catch e { fail located(path, e) }
+}
+
+fn located(path: Path, mistake: Mistake) -> Unusable {
+  Unusable { message: "{path.text()}:{mistake.line}: {mistake.message}" }
+}
