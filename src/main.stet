@@ -11,11 +11,12 @@ import ./triage
 // Works out which settings survived after records were edited with the wrong layout, and repairs
 // what it can.
 data Options {
-  real: cli.File,     // the layout that the records really have
-  wrong: cli.File,    // the layout that the utility assumed
-  log: cli.File,      // the utility's edits, as CSV
-  records: cli.File,  // the folder of damaged records, with a file for each
-  out: cli.File,      // a new folder for the repaired records and the reports
+  real: cli.File,      // the layout that the records really have
+  wrong: cli.File,     // the layout that the utility assumed
+  log: cli.File,       // the utility's edits, as CSV
+  records: cli.File,   // the folder of damaged records, with a file for each
+  out: cli.File,       // a new folder for the repaired records and the reports
+  apply_missed: Bool,  // also write an edit's value into a field that no stray write reached
 }
 
 Options is cli.Cli {
@@ -38,20 +39,25 @@ const output_options = system.TreeOptions {
   mode: 0o666,
 }
 
-fn repair_record(given: Inputs, name: Str, edit report: Report) -> List<u8> {
+fn repair_record(given: Inputs, name: Str, apply_missed: Bool, edit report: Report) -> List<u8> {
   damaged = given.read_record(name)
-  verdicts = triage.triage(given.layouts, damaged, given.edits_of(name)) catch Contradiction(e) {
+  var verdicts = triage.triage(
+    given.layouts,
+    damaged,
+    given.edits_of(name),
+  ) catch Contradiction(e) {
     fail Skipped { reason: e.text() }
   }
 
+  if apply_missed { triage.apply_missed(edit verdicts) }
   report.add(name, damaged, verdicts)
   triage.repair(given.layouts.real, damaged, verdicts)
 }
 
-fn write_results(given: Inputs, edit report: Report, edit tree: TreeWriter) {
+fn write_results(given: Inputs, apply_missed: Bool, edit report: Report, edit tree: TreeWriter) {
   tree.add_folder("records")
   for name in given.names {
-    repaired = repair_record(given, name, edit report) catch Skipped(e) {
+    repaired = repair_record(given, name, apply_missed, edit report) catch Skipped(e) {
       report.skip(name, e.reason)
       continue
     }
@@ -76,7 +82,7 @@ fn repair_fleet(options: Options) -> u8 fails Unusable {
 
   var report = Report(given.layouts.real)
   file_trees.save_tree_with(out, output_options, (edit tree) => {
-    write_results(given, edit report, edit tree)
+    write_results(given, options.apply_missed, edit report, edit tree)
   }) catch error.Error(e) {
     return report_error(not_saved, "can't save {out.text()}: {e}")
   }

@@ -38,7 +38,7 @@ test "a fleet is repaired, and the damaged records are kept" with scenarios {
       stdout: """
         3 records: 3 fields untouched, 2 recoverable, 1 lost
         1 value to measure again, in remeasure.csv
-        1 missed edit recovered but not written, in recovered.csv
+        1 missed edit recovered but not written, in recovered.csv (see --apply-missed)
 
         """,
     }
@@ -53,6 +53,18 @@ test "a fleet is repaired, and the damaged records are kept" with scenarios {
       == ["one,gain,7,9,yes", "one,lamp,265,7,yes", "two,gain,3,4,no"]
     expect lines_of("out/remeasure.csv")[1..] == ["two,lamp,overwritten,256,511,,"]
     expect lines_of("out/skipped.csv") == ["record,reason"]
+  })
+}
+
+test "--apply-missed completes an edit that missed its field" with scenarios {
+  with_fleet(() => {
+    expect run_command("{repair} --apply-missed").stdout.lines() == [
+      "3 records: 2 fields untouched, 3 recoverable, 1 lost",
+      "1 value to measure again, in remeasure.csv",
+    ]
+    expect read_file_bytes("out/records/two") == [4, 4, 1]
+    expect lines_of("out/fields.csv")[2] == "two,recoverable,lost"
+    expect lines_of("out/recovered.csv")[3] == "two,gain,3,4,yes"
   })
 }
 

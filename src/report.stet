@@ -83,7 +83,7 @@ pub fn Report.summary(self) -> Text {
     + "{counts.remeasure.with_noun("value", "values")} to measure again, in remeasure.csv\n"
   if counts.missed > 0 {
     text.add("{counts.missed.with_noun("missed edit", "missed edits")} recovered but not written, ")
-    text.add("in recovered.csv\n")
+    text.add("in recovered.csv (see --apply-missed)\n")
   }
 
   if counts.skipped > 0 {

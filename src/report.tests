@@ -43,7 +43,7 @@ test "each verdict goes in the files that it belongs in" {
   expect report.summary().lines() == [
     "1 record: 3 fields untouched, 1 recoverable, 1 lost",
     "2 values to measure again, in remeasure.csv",
-    "1 missed edit recovered but not written, in recovered.csv",
+    "1 missed edit recovered but not written, in recovered.csv (see --apply-missed)",
     "1 record skipped, in skipped.csv",
   ]
 }

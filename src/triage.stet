@@ -64,6 +64,13 @@ pub fn triage(layouts: Layouts, damaged: [u8], edits: [Edit]) -> List<Verdict> {
   })
 }
 
+// Counts a field that an edit missed as damaged, so that `repair` completes the edit.
+pub fn apply_missed(edit verdicts: [Verdict]) {
+  for edit verdict in verdicts {
+    if verdict is :missed(remedy) { verdict = :damaged(remedy) }
+  }
+}
+
 // Writes each recovered value into its damaged field. A lost field is left as it was found.
 pub fn repair(real: Layout, damaged: [u8], verdicts: [Verdict]) -> List<u8> {
   require damaged.size == real.size, verdicts.size == real.fields.size
