@@ -13,8 +13,40 @@ pub data Format { kind: Kind, width: Size }
 // Both ends are included.
 pub data Range { low: i128, high: i128 }
 
+// Whether a value could be the one that's partly known.
+pub spec fn matches(bits: [Bool], partial: [Bool?]) -> Bool {
+  bits.size == partial.size and every i in 0..bits.size {
+    if partial[i] is some(is_set) { bits[i] == is_set }
+  }
+}
+
+// The number that bits stand for. Each is worth twice the one before, and a sign bit is negative.
+pub spec fn number_of(bits: [Bool], kind: Kind) -> Int {
+  if bits.size == 0 { return 0 }
+  digit = if bits[0] { 1 } else { 0 }
+  if bits.size == 1 and kind is :signed { -digit } else { digit + 2 * number_of(bits[1..], kind) }
+}
+
+pub spec fn includes(range: Range?, bits: [Bool], kind: Kind) -> Bool {
+  if range is some(ends) { ends.low <= number_of(bits, kind) <= ends.high } else { kind is :bytes }
+}
+
+// Whether two values, each in its own format, are the same number or the same bytes.
+pub spec fn is_same_value(a: [Bool], a_kind: Kind, b: [Bool], b_kind: Kind) -> Bool {
+  if a_kind is :bytes or b_kind is :bytes {
+    a_kind == b_kind and a == b
+  } else {
+    number_of(a, a_kind) == number_of(b, b_kind)
+  }
+}
+
 // Returns the value, if every one of its bits is known.
 pub fn determined(partial: [Bool?]) -> List<Bool>? {
+  claim (result is none) == any bit in partial { bit is none }
+  claim if result is some(bits) {
+    bits.size == partial.size and every i in 0..bits.size { partial[i] == some(bits[i]) }
+  }
+
   var bits = List<Bool>()
   for bit in partial { bits.push(try bit) }
   bits
@@ -23,16 +55,31 @@ pub fn determined(partial: [Bool?]) -> List<Bool>? {
 // Returns the least and the greatest number that agree with the known bits, or none for bytes.
 pub fn Format.range(self, partial: [Bool?]) -> Range? {
   require partial.size == @width
+  claim every bits: List<Bool> {
+    if matches(bits, partial) { includes(result, bits, @kind) }
+  }
 
   if @kind is :bytes { return none }
   least = List.filled_by(@width, bit => partial[bit] else @is_sign(bit))
   greatest = List.filled_by(@width, bit => partial[bit] else (not @is_sign(bit)))
+  prove every bits: List<Bool> {
+    if matches(bits, partial) {
+      number_of(least, @kind) <= number_of(bits, @kind) <= number_of(greatest, @kind)
+    }
+  } by {
+    grows_with_each_bit(least, bits, @kind)
+    grows_with_each_bit(bits, greatest, @kind)
+  }
+
   Range { low: @number(least), high: @number(greatest) }
 }
 
 // Returns the same value in another format, or none if that format can't hold it.
 pub fn Format.convert(self, bits: [Bool], to: Format) -> List<Bool>? {
   require bits.size == @width
+  claim if result is some(converted) {
+    converted.size == to.width and is_same_value(bits, @kind, converted, to.kind)
+  }
 
   if self == to { return copy bits }
   if @kind is :bytes or to.kind is :bytes { return none }
@@ -70,14 +117,29 @@ fn Format.is_sign(self, bit: Int) -> Bool { @kind is :signed and bit == @width -
 
 fn Format.number(self, bits: [Bool]) -> i128 {
   require @kind is not :bytes, bits.size == @width
+  claim result == number_of(bits, @kind)
 
   var number = i128(0)
   for bit in reverse 0..@width {
+    invariant number == number_of(bits[bit..], @kind)
+
     digit = Int(bits[bit])
     number = 2 * number + if @is_sign(bit) { -digit } else { digit }
   }
 
   number
+}
+
+// Setting a bit makes a number greater, unless it's the sign.
+proof fn grows_with_each_bit(low: [Bool], high: [Bool], kind: Kind) {
+  require low.size == high.size
+  require every i in 0..low.size {
+    low[i] == high[i] or low[i] == (kind is :signed and i == low.size - 1)
+  }
+
+  claim number_of(low, kind) <= number_of(high, kind)
+
+  if low.size > 0 { grows_with_each_bit(low[1..], high[1..], kind) }
 }
 
 // Returns none if the number doesn't fit, which is when its low bits read back as another.
