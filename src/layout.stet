@@ -5,7 +5,7 @@
 //   mode    6     u8     bits 0-2   # 0 is the word's lowest bit
 //   serial  8     bytes  6
 import ./mistake { Mistake }
-import ./span { ByteOrder, Span }
+import ./span { ByteOrder, Span, are_apart }
 import ./value { Format, Kind }
 
 pub data Field { name: Text, span: Span, format: Format } where span.width == format.width
@@ -16,6 +16,10 @@ pub type Layout {
   pub readonly fields: List<Field> = [],
   index_by_name: Map<Text, Size> = Map(),
 }
+  claim every field in @fields { field.span.end() <= @size }
+  claim every i in 0..@fields.size {
+    every j in 0..i { are_apart(@fields[j].span, @fields[i].span) }
+  }
 
 // Returns the position in `fields` of the field with this name.
 pub fn Layout.find(self, name: Str) -> Size? { @index_by_name.get(name) }

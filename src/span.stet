@@ -29,6 +29,8 @@ pub fn Span.place_of(self, bit: Size) -> Size {
 
 // Returns which bit of the value is at a place, or none if the place is outside the span.
 pub fn Span.bit_at(self, place: Size) -> Size? {
+  claim if result is some(bit) { bit < @width }
+
   byte = place / 8
   if byte < @offset or byte >= @end() { return none }
   word_byte = match @order {
@@ -40,12 +42,28 @@ pub fn Span.bit_at(self, place: Size) -> Size? {
   if 0 <= bit < @width { bit } else { none }
 }
 
+// Each bit of the value has just one place.
+pub proof fn has_one_place(span: Span, place: Size) {
+  claim if span.bit_at(place) is some(bit) { span.place_of(bit) == place }
+}
+
 pub fn Span.covers(self, place: Size) -> Bool { @bit_at(place) is not none }
 
+// Whether no place is in both spans.
+pub spec fn are_apart(a: Span, b: Span) -> Bool {
+  every place: Size { not (a.covers(place) and b.covers(place)) }
+}
+
 pub fn Span.overlaps(self, other: Span) -> Bool {
+  claim result == not are_apart(self, other)
+
   if @end() <= other.offset or other.end() <= @offset { return false }
   for bit in 0..@width {
     if other.covers(@place_of(bit)) { return true }
+  }
+
+  prove every place: Size { not (@covers(place) and other.covers(place)) } by {
+    has_one_place(self, place)
   }
 
   false
@@ -63,14 +81,37 @@ pub fn Span.coincides(self, other: Span) -> Bool {
 
 pub fn Span.read(self, record: [u8]) -> List<Bool> {
   require @end() <= record.size
+  claim result.size == @width
+  claim every bit in 0..@width { result[bit] == get_bit(record, @place_of(bit)) }
 
   List.filled_by(@width, bit => get_bit(record, @place_of(bit)))
 }
 
 pub fn Span.write(self, edit record: [u8], value: [Bool]) {
   require @end() <= record.size, value.size == @width
+  claim every place in 0..8 * record.size {
+    get_bit(record, place)
+      == if @bit_at(place) is some(bit) { value[bit] } else { get_bit(old record, place) }
+  }
 
-  for bit, is_set in value { set_bit(edit record, @place_of(bit), is_set) }
+  for done, is_set in value {
+    invariant every place in 0..8 * record.size {
+      get_bit(record, place)
+        == if @bit_at(place) is some(bit) and bit < done {
+          value[bit]
+        } else {
+          get_bit(old record, place)
+        }
+    }
+
+    prove every place: Size {
+      if @bit_at(place) == done { place == @place_of(done) }
+    } by {
+      has_one_place(self, place)
+    }
+
+    set_bit(edit record, @place_of(done), is_set)
+  }
 }
 
 pub fn get_bit(bytes: [u8], place: Size) -> Bool {
@@ -81,6 +122,9 @@ pub fn get_bit(bytes: [u8], place: Size) -> Bool {
 
 pub fn set_bit(edit bytes: [u8], place: Size, is_set: Bool) {
   require place < 8 * bytes.size
+  claim every other in 0..8 * bytes.size {
+    get_bit(bytes, other) == if other == place { is_set } else { get_bit(old bytes, other) }
+  }
 
   mask = u8(1) << (place % 8)
   if is_set { bytes[place / 8] |= mask } else { bytes[place / 8] &= ~mask }

@@ -5,7 +5,7 @@
 import ./edit_log { Edit }
 import ./layout { Field, Layout }
 import ./replay { Replay }
-import ./span { Span }
+import ./span { Span, get_bit }
 import ./value { Format, Range }
 
 pub type Layouts {
@@ -74,6 +74,28 @@ pub fn apply_missed(edit verdicts: [Verdict]) {
 // Writes each recovered value into its damaged field. A lost field is left as it was found.
 pub fn repair(real: Layout, damaged: [u8], verdicts: [Verdict]) -> List<u8> {
   require damaged.size == real.size, verdicts.size == real.fields.size
+  claim result.size == damaged.size
+
+  // A recoverable field holds its recovered value.
+  claim every index in 0..verdicts.size {
+    if verdicts[index] is :damaged(:recovered(bits)) {
+      real.fields[index].span.read(result) == bits
+    }
+  }
+
+  // Every other field is as it was found.
+  claim every index in 0..verdicts.size {
+    if verdicts[index] is not :damaged(:recovered(_)) {
+      real.fields[index].span.read(result) == real.fields[index].span.read(damaged)
+    }
+  }
+
+  // So is every bit that's in no field.
+  claim every place in 0..8 * damaged.size {
+    if real.fields.all(field => not field.span.covers(place)) {
+      get_bit(result, place) == get_bit(damaged, place)
+    }
+  }
 
   var repaired = copy damaged
   for index, verdict in verdicts {
