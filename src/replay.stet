@@ -3,7 +3,9 @@
 //
 // Only the places that were written are stored, so the work doesn't grow with the record's size.
 import ./edit_log { Edit }
+import ./past { Past }
 import ./span { Span, get_bit }
+import ./value { matches }
 
 pub type Origin =
   | original(place: Size)  // what the record held before the first edit
@@ -30,32 +32,42 @@ data Clue { origin: Origin, is_set: Bool, line: Size }
 pub type Replay { damaged: [u8], trace: Trace, learned: Map<Origin, Bool> = Map() }
 
 pub fn replay(damaged: [u8], edits: [Edit]) -> Replay fails Contradiction {
-  var trace = Trace { size: 8 * damaged.size }, clues = List<Clue>()
-  for step, change in edits {
-    target = change.target.span
-    if change.old_value is some(bits) {
-      for bit, is_set in bits {
-        place = target.place_of(bit)
-        if place < trace.size {
-          clues.push(Clue { origin: trace.origin(place), is_set, line: change.line })
-        }
-      }
-    }
-
-    origins = List.filled_by(target.width, bit => trace.incoming(change, step, bit))
-    if change.new_value is some(bits) {
-      for bit, is_set in bits {
-        clues.push(Clue { origin: origins[bit], is_set, line: change.line })
-      }
-    }
-
-    trace.write(target, origins)
+  // Whatever really happened, a truthful log isn't refused, and nothing false is learned from it.
+  claim every past: Past {
+    if past.explains(damaged, edits) { succeeds and result.is_true_of(past) }
   }
 
-  var result = Replay { damaged, trace }
-  for place, origin in trace.written { result.learn(origin, get_bit(damaged, place), none) }
-  for clue in clues { result.learn(clue.origin, clue.is_set, clue.line) }
-  result
+  var trace = Trace { size: 8 * damaged.size }, clues = List<Clue>()
+  for step in 0..edits.size {
+    invariant trace.size == 8 * damaged.size
+    invariant every place, _ in trace.written { place < trace.size }
+    invariant every past: Past { trace.tracks(past, edits, step) }
+    invariant every past: Past {
+      if past.explains(damaged, edits) { are_true(clues, past) }
+    }
+
+    trace.add_clues(edits, step, edit clues)
+    trace.apply(edits, step)
+  }
+
+  var history = Replay { damaged, trace }
+  for place, origin in trace.written {
+    invariant every past: Past {
+      if past.explains(damaged, edits) { history.is_true_of(past) }
+    }
+
+    history.learn(origin, get_bit(damaged, place), none)
+  }
+
+  for clue in clues {
+    invariant every past: Past {
+      if past.explains(damaged, edits) { history.is_true_of(past) }
+    }
+
+    history.learn(clue.origin, clue.is_set, clue.line)
+  }
+
+  history
 }
 
 // Returns where the bit that's now at a place came from.
@@ -64,16 +76,27 @@ pub fn Replay.origin(self, place: Size) -> Origin { @trace.origin(place) }
 // Returns what's known of the bits that a span held before the first edit.
 pub fn Replay.original(self, span: Span) -> List<Bool?> {
   require span.end() <= @damaged.size
+  claim every past: Past {
+    if @is_true_of(past) { matches(past.original_value(span), result) }
+  }
 
   List.filled_by(span.width, bit => @value(:original(span.place_of(bit))))
 }
 
 // Returns what's known of the value that was entered by the edit at this position.
 pub fn Replay.entered(self, step: Size, width: Size) -> List<Bool?> {
+  claim every past: Past {
+    if @is_true_of(past) { matches(past.entered_value(step, width), result) }
+  }
+
   List.filled_by(width, bit => @value(:entered(step, bit)))
 }
 
 fn Replay.value(self, origin: Origin) -> Bool? {
+  claim every past: Past {
+    if @is_true_of(past) and result is some(is_set) { is_set == bit_from(origin, past) }
+  }
+
   if origin is :original(place) and not @trace.written.has(place) {
     return get_bit(@damaged, place)
   }
@@ -82,6 +105,12 @@ fn Replay.value(self, origin: Origin) -> Bool? {
 }
 
 fn Replay.learn(edit self, origin: Origin, is_set: Bool, line: Size?) {
+  claim every past: Past {
+    if (old self).is_true_of(past) and is_set == bit_from(origin, past) {
+      succeeds and @is_true_of(past)
+    }
+  }
+
   if @value(origin) is some(known) {
     if known != is_set { fail Contradiction { line } }
   } else {
@@ -92,10 +121,15 @@ fn Replay.learn(edit self, origin: Origin, is_set: Bool, line: Size?) {
 fn Trace.origin(self, place: Size) -> Origin { @written.get(place) else :original(place) }
 
 // Returns the origin of one bit of the value that an edit is about to write.
-fn Trace.incoming(self, change: Edit, step: Size, bit: Size) -> Origin {
-  require bit < change.target.span.width
+fn Trace.incoming(self, edits: [Edit], step: Size, bit: Size) -> Origin {
+  require step < edits.size, bit < edits[step].target.span.width
+  claim every past: Past {
+    if @tracks(past, edits, step) {
+      bit_from(result, past) == past.wrote(@size, edits, step, bit)
+    }
+  }
 
-  if change.source is some(source) {
+  if edits[step].source is some(source) {
     place = source.span.place_of(bit)
     if place < @size { return @origin(place) }
   }
@@ -103,11 +137,103 @@ fn Trace.incoming(self, change: Edit, step: Size, bit: Size) -> Origin {
   :entered(step, bit)
 }
 
+// Adds what an edit's logged values say. The edit mustn't have been applied yet.
+fn Trace.add_clues(self, edits: [Edit], step: Size, edit clues: List<Clue>) {
+  require step < edits.size
+  claim every past: Past {
+    if @tracks(past, edits, step)
+        and past.bears_out(@size, edits, step)
+        and are_true(old clues, past) {
+      are_true(clues, past)
+    }
+  }
+
+  change = edits[step]
+  line = change.line
+  for bit in 0..change.target.span.width {
+    invariant every past: Past {
+      if @tracks(past, edits, step)
+          and past.bears_out(@size, edits, step)
+          and are_true(old clues, past) {
+        are_true(clues, past)
+      }
+    }
+
+    place = change.target.span.place_of(bit)
+    if change.old_value is some(bits) and place < @size {
+      clues.push(Clue { origin: @origin(place), is_set: bits[bit], line })
+    }
+
+    if change.new_value is some(bits) {
+      clues.push(Clue { origin: @incoming(edits, step, bit), is_set: bits[bit], line })
+    }
+  }
+}
+
+fn Trace.apply(edit self, edits: [Edit], step: Size) {
+  require step < edits.size
+  claim every past: Past {
+    if (old self).tracks(past, edits, step) { @tracks(past, edits, step + 1) }
+  }
+
+  // The whole value is read before any of it is written.
+  target = edits[step].target.span
+  origins = List.filled_by(target.width, bit => @incoming(edits, step, bit))
+  @write(target, origins)
+}
+
 fn Trace.write(edit self, target: Span, origins: [Origin]) {
   require origins.size == target.width
+  claim every place, _ in @written { place < @size or (old @written).has(place) }
+  claim every place in 0..@size {
+    @origin(place)
+      == if target.bit_at(place) is some(bit) { origins[bit] } else { (old self).origin(place) }
+  }
 
-  for bit, origin in origins {
-    place = target.place_of(bit)
+  for done, origin in origins {
+    invariant every place, _ in @written { place < @size or (old @written).has(place) }
+    invariant every place in 0..@size {
+      @origin(place)
+        == if target.bit_at(place) is some(bit) and bit < done {
+          origins[bit]
+        } else {
+          (old self).origin(place)
+        }
+    }
+
+    prove every other: Size {
+      if target.bit_at(other) == done { other == target.place_of(done) }
+    } by {
+      span.has_one_place(target, other)
+    }
+
+    place = target.place_of(done)
     if place < @size { @written[place] = origin }
   }
+}
+
+spec fn bit_from(origin: Origin, past: Past) -> Bool {
+  match origin {
+    :original(place) => past.original.has(place)
+    :entered(step, bit) => past.entered.has((step, bit))
+  }
+}
+
+spec fn are_true(clues: [Clue], past: Past) -> Bool {
+  every clue in clues { clue.is_set == bit_from(clue.origin, past) }
+}
+
+// Whether the origins give the record as it was after some number of edits.
+spec fn Trace.tracks(self, past: Past, edits: [Edit], steps: Int) -> Bool {
+  every place in 0..@size {
+    bit_from(@origin(place), past) == past.held(@size, edits, steps, place)
+  }
+}
+
+// Whether every bit that's taken as known had that value.
+pub spec fn Replay.is_true_of(self, past: Past) -> Bool {
+  (every origin, is_set in @learned { is_set == bit_from(origin, past) })
+    and (every place in 0..8 * @damaged.size {
+      @trace.written.has(place) or get_bit(@damaged, place) == past.original.has(place)
+    })
 }
