@@ -17,12 +17,21 @@ pub type Layout {
   index_by_name: Map<Text, Size> = Map(),
 }
   claim every field in @fields { field.span.end() <= @size }
+  claim every name, index in @index_by_name { index < @fields.size and @fields[index].name == name }
+  claim every index, field in @fields { @index_by_name.get(field.name) == index }
   claim every i in 0..@fields.size {
     every j in 0..i { are_apart(@fields[j].span, @fields[i].span) }
   }
 
 // Returns the position in `fields` of the field with this name.
-pub fn Layout.find(self, name: Str) -> Size? { @index_by_name.get(name) }
+pub fn Layout.find(self, name: Str) -> Size? {
+  claim if result is some(index) { index < @fields.size and @fields[index].name == name }
+  claim every index, field in @fields {
+    if field.name == name { result == index }
+  }
+
+  @index_by_name.get(name)
+}
 
 pub fn parse(text: Str) -> Layout fails Mistake {
   var layout: Layout? = none

@@ -2,11 +2,14 @@
 //
 // A field's right value is the one that it would hold if the utility had used the real layout: the
 // value last put in the setting of the same name, or else its original value.
+part promises
+
 import ./edit_log { Edit }
 import ./layout { Field, Layout }
+import ./past { Past }
 import ./replay { Replay }
-import ./span { Span, get_bit }
-import ./value { Format, Range }
+import ./span { Span, are_apart, get_bit }
+import ./value { Format, Kind, Range, includes, is_same_value, matches }
 
 pub type Layouts {
   pub readonly real: Layout,
@@ -14,6 +17,8 @@ pub type Layouts {
   settings: List<Size?>,  // for each real field, the wrong layout's field of the same name
   agrees: List<Bool>,     // for each setting, whether the real field has the same place and type
 }
+  claim @settings.size == @real.fields.size
+  claim every index, field in @real.fields { @settings[index] == @wrong.find(field.name) }
 
 pub fn Layouts.new(take real: Layout, take wrong: Layout) -> Layouts {
   settings = real.fields.map(field => wrong.find(field.name))
@@ -46,6 +51,29 @@ pub table Reason    | message: Str {
 // Returns a verdict for each field of the real layout, in order.
 pub fn triage(layouts: Layouts, damaged: [u8], edits: [Edit]) -> List<Verdict> {
   require damaged.size == layouts.real.size
+  claim if succeeds { result.size == layouts.real.fields.size }
+
+  // Whatever really happened, every recovered value is right, and every range includes its value.
+  claim every past: Past {
+    if past.explains(damaged, edits) {
+      succeeds and every index, field in layouts.real.fields {
+        if result[index] is :damaged(remedy) | :missed(remedy) {
+          is_sound(remedy, past, field, right_value(past, layouts, edits, field))
+        }
+      }
+    }
+  }
+
+  // A field is damaged only if a stray write reached it.
+  claim if succeeds {
+    every index, field in layouts.real.fields {
+      if result[index] is :damaged(_) {
+        any step in 0..edits.size {
+          is_stray(layouts, edits, step) and not are_apart(edits[step].target.span, field.span)
+        }
+      }
+    }
+  }
 
   history = replay.replay(damaged, edits)
   intents = intents_of(layouts, edits)
@@ -108,8 +136,25 @@ pub fn repair(real: Layout, damaged: [u8], verdicts: [Verdict]) -> List<u8> {
 // Returns the span of each setting that had a stray write. A write isn't stray if the layouts agree
 // on its setting, unless it copies a value that was itself read from or written to the wrong place.
 fn stray_spans(layouts: Layouts, edits: [Edit]) -> List<Span> {
+  claim every stray in result {
+    any step in 0..edits.size {
+      is_stray(layouts, edits, step) and edits[step].target.span == stray
+    }
+  }
+
   var holds_right_value = copy layouts.agrees, strays = Map<Size, Span>()
-  for change in edits {
+  for done, change in edits {
+    invariant holds_right_value.size == layouts.agrees.size
+    invariant every index, is_right in holds_right_value {
+      is_right == is_in_order(layouts, edits, done, index)
+    }
+
+    invariant every _, stray in strays {
+      any step in 0..done {
+        is_stray(layouts, edits, step) and edits[step].target.span == stray
+      }
+    }
+
     target = change.target
     has_right_source = if change.source is some(from) {
       holds_right_value[from.index]
@@ -130,8 +175,21 @@ data Intent { setting: Size, step: Size? }
 
 // Returns each setting's intent after all of the edits.
 fn intents_of(layouts: Layouts, edits: [Edit]) -> List<Intent> {
+  claim result.size == layouts.wrong.fields.size
+  claim every past: Past {
+    every index, intent in result {
+      value_of(intent, past, layouts) == right_setting(past, layouts, edits, edits.size, index)
+    }
+  }
+
   var intents = List.filled_by(layouts.wrong.fields.size, setting => Intent { setting, step: none })
   for step, change in edits {
+    invariant every past: Past {
+      every index, intent in intents {
+        value_of(intent, past, layouts) == right_setting(past, layouts, edits, step, index)
+      }
+    }
+
     setting = change.target.index
     intents[setting] = if change.source is some(from) {
       intents[from.index]
@@ -170,6 +228,21 @@ fn intended_value(layouts: Layouts, history: Replay, intent: Intent) -> Partial?
 }
 
 fn remedy_for(layouts: Layouts, history: Replay, field: Field, intent: Intent?) -> Remedy {
+  claim every past: Past {
+    if history.is_true_of(past) {
+      is_sound(
+        result,
+        past,
+        field,
+        if intent is some(meant) {
+          value_of(meant, past, layouts)
+        } else {
+          held_at_first(past, field)
+        },
+      )
+    }
+  }
+
   original = original_value(history, field)
   meant = intent else {
     bits = value.determined(original.bits) else return measure(:overwritten, original, none)

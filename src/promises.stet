@@ -1,0 +1,73 @@
+// What a verdict promises about the record's real past. These definitions are only for claims.
+part of triage
+
+spec data Value { kind: Kind, bits: List<Bool> }
+
+spec fn held_at_first(past: Past, field: Field) -> Value {
+  Value { kind: field.format.kind, bits: past.original_value(field.span) }
+}
+
+// The value that a setting would have after some number of edits, if each had gone to the right
+// place. It has none if it comes from a setting that the real layout lacks.
+spec fn right_setting(
+  past: Past,
+  layouts: Layouts,
+  edits: [Edit],
+  steps: Int,
+  index: Size,
+) -> Value? {
+  setting = try layouts.wrong.fields.get(index)
+  if not 0 < steps <= edits.size {
+    return held_at_first(past, layouts.real.fields[try layouts.real.find(setting.name)])
+  }
+
+  change = edits[steps - 1]
+  if change.target.index != index {
+    right_setting(past, layouts, edits, steps - 1, index)
+  } else if change.source is some(from) {
+    right_setting(past, layouts, edits, steps - 1, from.index)
+  } else {
+    Value { kind: setting.format.kind, bits: past.entered_value(steps - 1, setting.format.width) }
+  }
+}
+
+// The value that a real field would hold if the utility had used the real layout.
+spec fn right_value(past: Past, layouts: Layouts, edits: [Edit], field: Field) -> Value? {
+  setting = layouts.wrong.find(field.name) else return held_at_first(past, field)
+  right_setting(past, layouts, edits, edits.size, setting)
+}
+
+// A recovered value is the right one, and a loss's ranges include the original and the right one.
+spec fn is_sound(remedy: Remedy, past: Past, field: Field, right: Value?) -> Bool {
+  kind = field.format.kind
+  match remedy {
+    :recovered(bits) => right is some(meant) and is_same_value(meant.bits, meant.kind, bits, kind)
+    :measure(loss) => includes(loss.original, past.original_value(field.span), kind)
+      and (loss.edited is none
+        or right is some(meant) and includes(loss.edited, meant.bits, meant.kind))
+  }
+}
+
+// The value that an intent stands for.
+spec fn value_of(intent: Intent, past: Past, layouts: Layouts) -> Value? {
+  setting = try layouts.wrong.fields.get(intent.setting)
+  if intent.step is some(step) {
+    Value { kind: setting.format.kind, bits: past.entered_value(step, setting.format.width) }
+  } else {
+    held_at_first(past, layouts.real.fields[try layouts.real.find(setting.name)])
+  }
+}
+
+// Whether a setting's bits are the real field's right value after some number of edits.
+spec fn is_in_order(layouts: Layouts, edits: [Edit], steps: Int, index: Size) -> Bool {
+  if layouts.agrees.get(index) != true { return false }
+  if not 0 < steps <= edits.size { return true }
+  change = edits[steps - 1]
+  if change.target.index != index { return is_in_order(layouts, edits, steps - 1, index) }
+  from = change.source else return true
+  is_in_order(layouts, edits, steps - 1, from.index)
+}
+
+spec fn is_stray(layouts: Layouts, edits: [Edit], step: Size) -> Bool {
+  step < edits.size and not is_in_order(layouts, edits, step + 1, edits[step].target.index)
+}
