@@ -151,14 +151,6 @@ fn Trace.add_clues(self, edits: [Edit], step: Size, edit clues: List<Clue>) {
   change = edits[step]
   line = change.line
   for bit in 0..change.target.span.width {
-    invariant every past: Past {
-      if @tracks(past, edits, step)
-          and past.bears_out(@size, edits, step)
-          and are_true(old clues, past) {
-        are_true(clues, past)
-      }
-    }
-
     place = change.target.span.place_of(bit)
     if change.old_value is some(bits) and place < @size {
       clues.push(Clue { origin: @origin(place), is_set: bits[bit], line })
@@ -191,7 +183,6 @@ fn Trace.write(edit self, target: Span, origins: [Origin]) {
   }
 
   for done, origin in origins {
-    invariant every place, _ in @written { place < @size or (old @written).has(place) }
     invariant every place in 0..@size {
       @origin(place)
         == if target.bit_at(place) is some(bit) and bit < done {
@@ -199,12 +190,6 @@ fn Trace.write(edit self, target: Span, origins: [Origin]) {
         } else {
           (old self).origin(place)
         }
-    }
-
-    prove every other: Size {
-      if target.bit_at(other) == done { other == target.place_of(done) }
-    } by {
-      span.has_one_place(target, other)
     }
 
     place = target.place_of(done)

@@ -104,6 +104,7 @@ pub fn Span.write(self, edit record: [u8], value: [Bool]) {
         }
     }
 
+    // Writing this bit's one place finishes the bit.
     prove every place: Size {
       if @bit_at(place) == done { place == @place_of(done) }
     } by {

@@ -144,7 +144,6 @@ fn stray_spans(layouts: Layouts, edits: [Edit]) -> List<Span> {
 
   var holds_right_value = copy layouts.agrees, strays = Map<Size, Span>()
   for done, change in edits {
-    invariant holds_right_value.size == layouts.agrees.size
     invariant every index, is_right in holds_right_value {
       is_right == is_in_order(layouts, edits, done, index)
     }

@@ -121,6 +121,7 @@ fn Format.number(self, bits: [Bool]) -> i128 {
 
   var number = i128(0)
   for bit in reverse 0..@width {
+    // The number is built from the highest bit down.
     invariant number == number_of(bits[bit..], @kind)
 
     digit = Int(bits[bit])
