@@ -19,3 +19,22 @@
    is either repaired or listed to be measured again.
 5. A record that contradicts the log is never passed off as repaired.
 6. The damaged records are never changed, and the results appear whole or not at all.
+
+## Other rules
+- A write is stray unless both layouts give its setting the same bits and type. Even then, a copy is
+  stray if its source is misplaced or holds a misplaced value.
+- An edit writes just its setting's bits, and an entered value doesn't depend on what the utility showed.
+- What's written past the end of a record is dropped, and what's read there could be anything.
+- A recovered number is converted to the real field's width, sign and byte order. If it doesn't fit,
+  it's listed to be measured again. Bytes only fit a `bytes` field of the same length.
+- A field that was both edited and damaged gets the edited value or none, and never its old one.
+- A copy from a setting that the real layout lacks has no right value, unless an earlier edit gave that
+  setting one. Its target is listed to be measured again.
+- A missed edit whose value can't be recovered is listed to be measured again, though its field is
+  untouched. One whose value the field already holds isn't listed at all.
+- With `--apply-missed`, a field that an edit missed counts as recoverable or lost.
+- The whole run is refused for overlapping fields, an unknown column, setting or record in the log, a
+  logged value that doesn't fit its setting, a copy between different types, a file that can't be read,
+  or `--out` inside the records' folder.
+- A logged number in hex is the setting's raw bits, so 0xfe in an `i8` is -2.
+- A layout's size is below 4 GiB.
