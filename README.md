@@ -76,9 +76,10 @@ record and the log. src/past.stet and src/promises.stet define the terms.
 - The original range of a lost number includes its original value. An edited range includes the value
   that the edit was meant to give it.
 - A truthful log is never taken for a contradiction.
-- A field is called recoverable or lost only if a stray write reached it. The repair writes the
-  recoverable fields' values and leaves every other field, and every gap, as it was. Deciding whether
-  the two layouts agree on a setting, which makes a write to it not stray, is only tested.
+- Without `--apply-missed`, a field is called recoverable or lost only if a stray write reached it.
+  Deciding whether the layouts agree on a setting, which makes a write to it not stray, is only tested.
+- The repair writes the recoverable fields' values, and leaves every other field and every gap as it
+  was.
 
 ## What's only tested
 - That nothing recoverable is given up, no damaged field is called untouched, ranges are as narrow
@@ -89,4 +90,5 @@ record and the log. src/past.stet and src/promises.stet define the terms.
 - That the results are whole or absent after a kill, a power loss, a disk error or a second run at
   the same time, in simulation.
 
-The program can write nowhere but `--out`, which is enforced as it runs.
+Indexes and sums that aren't proved safe are checked as the program runs, and so is its limit of
+writing only to `--out`.
