@@ -58,9 +58,19 @@ spec fn value_of(intent: Intent, past: Past, layouts: Layouts) -> Value? {
   }
 }
 
+// Whether the real layout gives a setting the same bits and type as the wrong one does.
+spec fn is_shared(real: Layout, setting: Field) -> Bool {
+  any field in real.fields {
+    field.name == setting.name
+      and field.format == setting.format
+      and have_same_places(field.span, setting.span)
+  }
+}
+
 // Whether a setting's bits are the real field's right value after some number of edits.
 spec fn is_in_order(layouts: Layouts, edits: [Edit], steps: Int, index: Size) -> Bool {
-  if layouts.agrees.get(index) != true { return false }
+  setting = layouts.wrong.fields.get(index) else return false
+  if not is_shared(layouts.real, setting) { return false }
   if not 0 < steps <= edits.size { return true }
   change = edits[steps - 1]
   if change.target.index != index { return is_in_order(layouts, edits, steps - 1, index) }

@@ -70,7 +70,13 @@ pub fn Span.overlaps(self, other: Span) -> Bool {
 }
 
 // Whether the two hold every bit of a value in the same place, however they were described.
+pub spec fn have_same_places(a: Span, b: Span) -> Bool {
+  a.width == b.width and every bit in 0..a.width { a.place_of(bit) == b.place_of(bit) }
+}
+
 pub fn Span.coincides(self, other: Span) -> Bool {
+  claim result == have_same_places(self, other)
+
   if @width != other.width { return false }
   for bit in 0..@width {
     if @place_of(bit) != other.place_of(bit) { return false }

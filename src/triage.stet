@@ -8,7 +8,7 @@ import ./edit_log { Edit }
 import ./layout { Field, Layout }
 import ./past { Past }
 import ./replay { Replay }
-import ./span { Span, are_apart, get_bit }
+import ./span { Span, are_apart, get_bit, have_same_places }
 import ./value { Format, Kind, Range, includes, is_same_value, matches }
 
 pub type Layouts {
@@ -19,6 +19,8 @@ pub type Layouts {
 }
   claim @settings.size == @real.fields.size
   claim every index, field in @real.fields { @settings[index] == @wrong.find(field.name) }
+  claim @agrees.size == @wrong.fields.size
+  claim every index, setting in @wrong.fields { @agrees[index] == is_shared(@real, setting) }
 
 pub fn Layouts.new(take real: Layout, take wrong: Layout) -> Layouts {
   settings = real.fields.map(field => wrong.find(field.name))

@@ -61,6 +61,16 @@ test "a write where the layouts agree isn't stray" {
   expect agreeing.outcome() == Outcome { verdicts: ["untouched", "untouched"], repaired: [1, 2] }
 }
 
+test "a write to the same bytes is stray if the byte order or the sign differs" {
+  flipped = Case { real: "a 0 u16le", wrong: "a 0 u16be", log: "a,,,", damaged: [0x80, 1] }
+  expect flipped.outcome() == Outcome { verdicts: ["32769"], repaired: [1, 0x80] }
+
+  signed = Case { ..flipped, wrong: "a 0 i16le" }
+  expect signed.outcome() == Outcome { verdicts: ["384"], repaired: [0x80, 1] }
+  expect Case { ..signed, damaged: [0xff, 0xff] }.outcome().verdicts
+    == ["edit_does_not_fit was 0..65535 edited -1..-1"]
+}
+
 test "a copy from the wrong place is stray, even where the layouts agree" {
   expect Case {
     real: "a 0 u8; b 1 u8; c 2 u8",
