@@ -26,10 +26,31 @@ pub data Edit {
     if old_value is some(bits) { bits.size == target.span.width },
     if new_value is some(bits) { bits.size == target.span.width }
 
+// Whether each edit names settings of this layout, at their places, and any copy keeps its type.
+pub spec fn are_edits_of(edits: [Edit], wrong: Layout) -> Bool {
+  every change in edits { is_edit_of(change, wrong) }
+}
+
+pub spec fn is_edit_of(change: Edit, wrong: Layout) -> Bool {
+  is_setting_of(change.target, wrong)
+    and if change.source is some(from) {
+      is_setting_of(from, wrong)
+        and wrong.fields[from.index].format == wrong.fields[change.target.index].format
+    }
+}
+
+spec fn is_setting_of(setting: Setting, wrong: Layout) -> Bool {
+  setting.index < wrong.fields.size and wrong.fields[setting.index].span == setting.span
+}
+
 const columns: List<Text> = ["record", "setting", "old", "new", "copied_from"]
 
 // Returns each record's edits, in order.
 pub fn parse(text: Str, wrong: Layout) -> Map<Text, List<Edit>> fails Mistake {
+  claim if succeeds {
+    every _, changes in result { are_edits_of(changes, wrong) }
+  }
+
   var edits = Map<Text, List<Edit>>()
   {
     var reader = csv.named_reader(text, ',')
@@ -60,6 +81,8 @@ fn check_columns(names: [Text]) {
 }
 
 fn parse_edit(reader: csv.Reader, wrong: Layout) -> Edit {
+  claim if succeeds { is_edit_of(result, wrong) }
+
   target = parse_setting(reader, "setting", wrong) else fail mistake(reader, "the setting is blank")
   field = wrong.fields[target.index]
   source = parse_setting(reader, "copied_from", wrong)

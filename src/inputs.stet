@@ -1,6 +1,6 @@
 // Reads the service manager's files.
 import io
-import ./edit_log { Edit }
+import ./edit_log { Edit, are_edits_of }
 import ./layout
 import ./mistake { Mistake }
 import ./triage { Layouts }
@@ -17,6 +17,7 @@ pub type Inputs {
   folder: io.Folder,
   edits: Map<Text, List<Edit>>,
 }
+  claim every _, changes in @edits { are_edits_of(changes, @layouts.wrong) }
 
 pub fn load(real: Path, wrong: Path, log: Path, records: Path) -> Inputs fails Unusable {
   {

@@ -81,3 +81,10 @@ spec fn is_in_order(layouts: Layouts, edits: [Edit], steps: Int, index: Size) ->
 spec fn is_stray(layouts: Layouts, edits: [Edit], step: Size) -> Bool {
   step < edits.size and not is_in_order(layouts, edits, step + 1, edits[step].target.index)
 }
+
+// Whether a stray write reached any bit of a field.
+spec fn is_reached(layouts: Layouts, edits: [Edit], field: Field) -> Bool {
+  any step in 0..edits.size {
+    is_stray(layouts, edits, step) and not are_apart(edits[step].target.span, field.span)
+  }
+}

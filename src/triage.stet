@@ -4,7 +4,7 @@
 // value last put in the setting of the same name, or else its original value.
 part promises
 
-import ./edit_log { Edit }
+import ./edit_log { Edit, are_edits_of }
 import ./layout { Field, Layout }
 import ./past { Past }
 import ./replay { Replay }
@@ -53,6 +53,7 @@ pub table Reason    | message: Str {
 // Returns a verdict for each field of the real layout, in order.
 pub fn triage(layouts: Layouts, damaged: [u8], edits: [Edit]) -> List<Verdict> {
   require damaged.size == layouts.real.size
+  proved require are_edits_of(edits, layouts.wrong)
   claim if succeeds { result.size == layouts.real.fields.size }
 
   // Whatever really happened, every recovered value is right, and every range includes its value.
@@ -66,14 +67,10 @@ pub fn triage(layouts: Layouts, damaged: [u8], edits: [Edit]) -> List<Verdict> {
     }
   }
 
-  // A field is damaged only if a stray write reached it.
+  // A field is damaged if a stray write reached it, and only then.
   claim if succeeds {
     every index, field in layouts.real.fields {
-      if result[index] is :damaged(_) {
-        any step in 0..edits.size {
-          is_stray(layouts, edits, step) and not are_apart(edits[step].target.span, field.span)
-        }
-      }
+      (result[index] is :damaged(_)) == is_reached(layouts, edits, field)
     }
   }
 
@@ -138,6 +135,11 @@ pub fn repair(real: Layout, damaged: [u8], verdicts: [Verdict]) -> List<u8> {
 // Returns the span of each setting that had a stray write. A write isn't stray if the layouts agree
 // on its setting, unless it copies a value that was itself read from or written to the wrong place.
 fn stray_spans(layouts: Layouts, edits: [Edit]) -> List<Span> {
+  proved require are_edits_of(edits, layouts.wrong)
+  claim every step in 0..edits.size {
+    if is_stray(layouts, edits, step) { result.has(edits[step].target.span) }
+  }
+
   claim every stray in result {
     any step in 0..edits.size {
       is_stray(layouts, edits, step) and edits[step].target.span == stray
@@ -153,6 +155,12 @@ fn stray_spans(layouts: Layouts, edits: [Edit]) -> List<Span> {
     invariant every _, stray in strays {
       any step in 0..done {
         is_stray(layouts, edits, step) and edits[step].target.span == stray
+      }
+    }
+
+    invariant every step in 0..done {
+      if is_stray(layouts, edits, step) {
+        strays.get(edits[step].target.index) == edits[step].target.span
       }
     }
 
