@@ -37,6 +37,12 @@ spec fn right_value(past: Past, layouts: Layouts, edits: [Edit], field: Field) -
   right_setting(past, layouts, edits, edits.size, setting)
 }
 
+// Whether a record's field has this value.
+spec fn holds(record: [u8], field: Field, value: Value?) -> Bool {
+  value is some(meant)
+    and is_same_value(meant.bits, meant.kind, field.span.read(record), field.format.kind)
+}
+
 // A recovered value is the right one, and a loss's ranges include the original and the right one.
 spec fn is_sound(remedy: Remedy, past: Past, field: Field, right: Value?) -> Bool {
   kind = field.format.kind

@@ -74,6 +74,14 @@ pub spec fn have_same_places(a: Span, b: Span) -> Bool {
   a.width == b.width and every bit in 0..a.width { a.place_of(bit) == b.place_of(bit) }
 }
 
+pub proof fn same_places_cover(a: Span, b: Span) {
+  require have_same_places(a, b)
+  claim every place: Size { a.covers(place) == b.covers(place) } by {
+    has_one_place(a, place)
+    has_one_place(b, place)
+  }
+}
+
 pub fn Span.coincides(self, other: Span) -> Bool {
   claim result == have_same_places(self, other)
 

@@ -2,7 +2,7 @@
 //
 // A field's right value is the one that it would hold if the utility had used the real layout: the
 // value last put in the setting of the same name, or else its original value.
-part promises
+part promises, proofs/untouched
 
 import ./edit_log { Edit, are_edits_of }
 import ./layout { Field, Layout }
@@ -67,6 +67,17 @@ pub fn triage(layouts: Layouts, damaged: [u8], edits: [Edit]) -> List<Verdict> {
     }
   }
 
+  // Whatever really happened, a field that's called untouched already holds its right value.
+  claim every past: Past {
+    if past.explains(damaged, edits) {
+      succeeds and every index, field in layouts.real.fields {
+        if result[index] is :untouched {
+          holds(damaged, field, right_value(past, layouts, edits, field))
+        }
+      }
+    }
+  }
+
   // A field is damaged if a stray write reached it, and only then.
   claim if succeeds {
     every index, field in layouts.real.fields {
@@ -82,6 +93,14 @@ pub fn triage(layouts: Layouts, damaged: [u8], edits: [Edit]) -> List<Verdict> {
     intent = edited_intent(intents, layouts.settings[index])
     if strays.any(stray => stray.overlaps(field.span)) {
       return :damaged(remedy_for(layouts, history, field, intent))
+    }
+
+    prove every past: Past {
+      if intent is none and past.explains(damaged, edits) {
+        holds(damaged, field, right_value(past, layouts, edits, field))
+      }
+    } by {
+      survives_unless_reached(past, layouts, damaged, edits, index)
     }
 
     if intent is none { return :untouched }
