@@ -4,9 +4,10 @@ import file_trees { TreeWriter }
 import io
 import system
 import ./inputs { Inputs, Skipped, Unusable }
+import ./past { Past }
 import ./replay { Contradiction }
 import ./report { Report }
-import ./triage
+import ./triage { is_right_or_listed, spares_the_rest }
 
 // Works out which settings survived after records were edited with the wrong layout, and repairs
 // what it can.
@@ -40,6 +41,37 @@ const output_options = system.TreeOptions {
 }
 
 fn repair_record(given: Inputs, name: Str, apply_missed: Bool, edit report: Report) -> List<u8> {
+  // Fields that no stray write reached stay the same, unless they were edited and that's asked for.
+  claim if succeeds {
+    last Inputs.read_record(_, name) returned damaged
+      and spares_the_rest(given.layouts, given.edits_of(name), apply_missed, damaged, result)
+  }
+
+  // Whatever really happened, no wrong value is left in the record unless the report is told.
+  claim if succeeds {
+    last Inputs.read_record(_, name) returned damaged
+      and last Report.add(_, name, damaged, verdicts) returned _
+      and every past: Past {
+        if past.explains(damaged, given.edits_of(name)) {
+          is_right_or_listed(past, given.layouts, given.edits_of(name), verdicts, result)
+        }
+      }
+  }
+
+  // A record that could be read is skipped only if no past explains it.
+  claim if fails {
+    every Inputs.read_record(_, _) returned damaged {
+      every past: Past { not past.explains(damaged, given.edits_of(name)) }
+    }
+  }
+
+  // With --apply-missed, no edit is left as missed.
+  claim before Report.add(_, _, _, verdicts) {
+    if apply_missed {
+      every verdict in verdicts { verdict is not :missed(_) }
+    }
+  }
+
   damaged = given.read_record(name)
   var verdicts = triage.triage(
     given.layouts,

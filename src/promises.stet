@@ -1,7 +1,7 @@
 // What a verdict promises about the record's real past. These definitions are only for claims.
 part of triage
 
-spec data Value { kind: Kind, bits: List<Bool> }
+pub spec data Value { kind: Kind, bits: List<Bool> }
 
 spec fn held_at_first(past: Past, field: Field) -> Value {
   Value { kind: field.format.kind, bits: past.original_value(field.span) }
@@ -32,19 +32,19 @@ spec fn right_setting(
 }
 
 // The value that a real field would hold if the utility had used the real layout.
-spec fn right_value(past: Past, layouts: Layouts, edits: [Edit], field: Field) -> Value? {
+pub spec fn right_value(past: Past, layouts: Layouts, edits: [Edit], field: Field) -> Value? {
   setting = layouts.wrong.find(field.name) else return held_at_first(past, field)
   right_setting(past, layouts, edits, edits.size, setting)
 }
 
 // Whether a record's field has this value.
-spec fn holds(record: [u8], field: Field, value: Value?) -> Bool {
+pub spec fn holds(record: [u8], field: Field, value: Value?) -> Bool {
   value is some(meant)
     and is_same_value(meant.bits, meant.kind, field.span.read(record), field.format.kind)
 }
 
 // A recovered value is the right one, and a loss's ranges include the original and the right one.
-spec fn is_sound(remedy: Remedy, past: Past, field: Field, right: Value?) -> Bool {
+pub spec fn is_sound(remedy: Remedy, past: Past, field: Field, right: Value?) -> Bool {
   kind = field.format.kind
   match remedy {
     :recovered(bits) => right is some(meant) and is_same_value(meant.bits, meant.kind, bits, kind)
@@ -89,8 +89,55 @@ spec fn is_stray(layouts: Layouts, edits: [Edit], step: Size) -> Bool {
 }
 
 // Whether a stray write reached any bit of a field.
-spec fn is_reached(layouts: Layouts, edits: [Edit], field: Field) -> Bool {
+pub spec fn is_reached(layouts: Layouts, edits: [Edit], field: Field) -> Bool {
   any step in 0..edits.size {
     is_stray(layouts, edits, step) and not are_apart(edits[step].target.span, field.span)
+  }
+}
+
+// Whether the log has an edit of the setting with a field's name.
+pub spec fn is_edited(layouts: Layouts, edits: [Edit], field: Field) -> Bool {
+  any change in edits { layouts.wrong.find(field.name) == change.target.index }
+}
+
+// Whether a repair changed nothing but fields that a stray write reached, and with `apply_missed`,
+// fields that were edited.
+pub spec fn spares_the_rest(
+  layouts: Layouts,
+  edits: [Edit],
+  apply_missed: Bool,
+  damaged: [u8],
+  repaired: [u8],
+) -> Bool {
+  fields = layouts.real.fields
+  repaired.size == damaged.size
+    and (every field in fields {
+      is_reached(layouts, edits, field)
+        or (apply_missed and is_edited(layouts, edits, field))
+        or field.span.read(repaired) == field.span.read(damaged)
+    })
+    and (every place in 0..8 * damaged.size {
+      any field in fields { field.span.covers(place) }
+        or get_bit(repaired, place) == get_bit(damaged, place)
+    })
+}
+
+// Whether each field of a repaired record holds its right value, unless its verdict lists it as one
+// to measure again or as a missed edit, and all that the verdicts say is true.
+pub spec fn is_right_or_listed(
+  past: Past,
+  layouts: Layouts,
+  edits: [Edit],
+  verdicts: [Verdict],
+  repaired: [u8],
+) -> Bool {
+  verdicts.size == layouts.real.fields.size and every index, field in layouts.real.fields {
+    right = right_value(past, layouts, edits, field)
+    match verdicts[index] {
+      :untouched => holds(repaired, field, right)
+      :damaged(:recovered(bits)) =>
+        holds(repaired, field, right) and field.span.read(repaired) == bits
+      :damaged(remedy) | :missed(remedy) => is_sound(remedy, past, field, right)
+    }
   }
 }

@@ -85,6 +85,13 @@ pub fn triage(layouts: Layouts, damaged: [u8], edits: [Edit]) -> List<Verdict> {
     }
   }
 
+  // An edit can only miss the field that it was meant for.
+  claim if succeeds {
+    every index, field in layouts.real.fields {
+      if result[index] is :missed(_) { is_edited(layouts, edits, field) }
+    }
+  }
+
   history = replay.replay(damaged, edits)
   intents = intents_of(layouts, edits)
   strays = stray_spans(layouts, edits)
@@ -112,6 +119,10 @@ pub fn triage(layouts: Layouts, damaged: [u8], edits: [Edit]) -> List<Verdict> {
 
 // Counts a field that an edit missed as damaged, so that `repair` completes the edit.
 pub fn apply_missed(edit verdicts: [Verdict]) {
+  claim every index, before in old verdicts {
+    verdicts[index] == if before is :missed(remedy) { :damaged(remedy) } else { before }
+  }
+
   for edit verdict in verdicts {
     if verdict is :missed(remedy) { verdict = :damaged(remedy) }
   }
@@ -204,6 +215,11 @@ data Intent { setting: Size, step: Size? }
 // Returns each setting's intent after all of the edits.
 fn intents_of(layouts: Layouts, edits: [Edit]) -> List<Intent> {
   claim result.size == layouts.wrong.fields.size
+  claim every setting, intent in result {
+    intent == (Intent { setting, step: none })
+      or any change in edits { change.target.index == setting }
+  }
+
   claim every past: Past {
     every index, intent in result {
       value_of(intent, past, layouts) == right_setting(past, layouts, edits, edits.size, index)
