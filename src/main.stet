@@ -40,6 +40,27 @@ const output_options = system.TreeOptions {
   mode: 0o666,
 }
 
+// A record is saved only as its repair left it, and under its own name.
+claim before save_record(_, name, repaired) { last repair_record(_, name, _, _) returned repaired }
+
+// Missed edits are applied only if the command line asks for that.
+claim before repair_record(_, _, apply_missed, _) {
+  any cli.read<Options>(_, _, _, _, _) returned options { apply_missed == options.apply_missed }
+}
+
+// Files are only written as one new folder, once that's known not to be among the damaged records.
+claim before file_trees.save_tree_with(out, options, _) {
+  not options.replace_target
+    and any inputs.load(_, _, _, records) returned _ { io.is_within(out, records) returned false }
+}
+
+claim never uses files except [
+  files.read,
+  file_trees.save_tree_with,
+  TreeWriter.add_folder,
+  TreeWriter.add_file,
+]
+
 fn repair_record(given: Inputs, name: Str, apply_missed: Bool, edit report: Report) -> List<u8> {
   // Fields that no stray write reached stay the same, unless they were edited and that's asked for.
   claim if succeeds {
@@ -86,6 +107,10 @@ fn repair_record(given: Inputs, name: Str, apply_missed: Bool, edit report: Repo
   triage.repair(given.layouts.real, damaged, verdicts)
 }
 
+fn save_record(edit tree: TreeWriter, name: Str, repaired: [u8]) {
+  tree.add_file("records/{name}", add => add(repaired))
+}
+
 fn write_results(given: Inputs, apply_missed: Bool, edit report: Report, edit tree: TreeWriter) {
   tree.add_folder("records")
   for name in given.names {
@@ -94,7 +119,7 @@ fn write_results(given: Inputs, apply_missed: Bool, edit report: Report, edit tr
       continue
     }
 
-    tree.add_file("records/{name}", add => add(repaired))
+    save_record(edit tree, name, repaired)
   }
 
   for (name, text) in report.take_files() { tree.add_file(name, add => add(text)) }
