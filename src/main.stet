@@ -79,11 +79,9 @@ fn repair_record(given: Inputs, name: Str, apply_missed: Bool, edit report: Repo
       }
   }
 
-  // A record that could be read is skipped only if no past explains it.
-  claim if fails {
-    every Inputs.read_record(_, _) returned damaged {
-      every past: Past { not past.explains(damaged, given.edits_of(name)) }
-    }
+  // A record that could be read is skipped if it contradicts the log, and only then.
+  claim every Inputs.read_record(_, _) returned damaged {
+    succeeds == any past: Past { past.explains(damaged, given.edits_of(name)) }
   }
 
   // With --apply-missed, no edit is left as missed.

@@ -5,8 +5,8 @@ import ./span { Span, get_bit }
 
 // All that the service manager can't see. Each set holds the bits that were 1.
 pub spec data Past {
-  original: Set<Size>,         // places in the record, before the first edit
-  entered: Set<(Size, Size)>,  // an edit's position, and a bit of the value that it brought in
+  original: SpecSet<Size>,         // places in the record, before the first edit
+  entered: SpecSet<(Size, Size)>,  // an edit's position, and a bit of the value that it brought in
 }
 
 // The bit at a place after some number of edits, in a record of `size` bits.

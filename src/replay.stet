@@ -2,6 +2,8 @@
 // traced to its origin. The record and the logged values then say what some of those origins were.
 //
 // Only the places that were written are stored, so the work doesn't grow with the record's size.
+part proofs/possible
+
 import ./edit_log { Edit }
 import ./past { Past }
 import ./span { Span, get_bit }
@@ -30,11 +32,21 @@ type Trace { size: Size, written: Map<Size, Origin> = Map() }
 data Clue { origin: Origin, is_set: Bool, line: Size }
 
 pub type Replay { damaged: [u8], trace: Trace, learned: Map<Origin, Bool> = Map() }
+  claim every origin, _ in @learned {
+    if origin is :original(place) { @trace.written.has(place) }
+  }
 
 pub fn replay(damaged: [u8], edits: [Edit]) -> Replay fails Contradiction {
   // Whatever really happened, a truthful log isn't refused, and nothing false is learned from it.
   claim every past: Past {
     if past.explains(damaged, edits) { succeeds and result.is_true_of(past) }
+  }
+
+  // No clue is overlooked: a past that agrees with what was learned explains the record and log.
+  claim if succeeds {
+    every past: Past {
+      if result.is_true_of(past) { past.explains(damaged, edits) }
+    }
   }
 
   var trace = Trace { size: 8 * damaged.size }, clues = List<Clue>()
@@ -44,6 +56,12 @@ pub fn replay(damaged: [u8], edits: [Edit]) -> Replay fails Contradiction {
     invariant every past: Past { trace.tracks(past, edits, step) }
     invariant every past: Past {
       if past.explains(damaged, edits) { are_true(clues, past) }
+    }
+
+    invariant every past: Past {
+      if are_true(clues, past) {
+        every done in 0..step { past.bears_out(trace.size, edits, done) }
+      }
     }
 
     trace.add_clues(edits, step, edit clues)
@@ -56,12 +74,24 @@ pub fn replay(damaged: [u8], edits: [Edit]) -> Replay fails Contradiction {
       if past.explains(damaged, edits) { history.is_true_of(past) }
     }
 
+    invariant every past: Past {
+      if history.is_true_of(past) {
+        every done, from in trace.written {
+          _rest.has(done) or get_bit(damaged, done) == bit_from(from, past)
+        }
+      }
+    }
+
     history.learn(origin, get_bit(damaged, place), none)
   }
 
-  for clue in clues {
+  for done, clue in clues {
     invariant every past: Past {
       if past.explains(damaged, edits) { history.is_true_of(past) }
+    }
+
+    invariant every past: Past {
+      if history.is_true_of(past) { trace.shows(damaged, past) and are_true(clues[..done], past) }
     }
 
     history.learn(clue.origin, clue.is_set, clue.line)
@@ -111,6 +141,12 @@ fn Replay.learn(edit self, origin: Origin, is_set: Bool, line: Size?) {
     }
   }
 
+  claim every past: Past {
+    if succeeds and @is_true_of(past) {
+      (old self).is_true_of(past) and is_set == bit_from(origin, past)
+    }
+  }
+
   if @value(origin) is some(known) {
     if known != is_set { fail Contradiction { line } }
   } else {
@@ -145,6 +181,12 @@ fn Trace.add_clues(self, edits: [Edit], step: Size, edit clues: List<Clue>) {
         and past.bears_out(@size, edits, step)
         and are_true(old clues, past) {
       are_true(clues, past)
+    }
+  }
+
+  claim every past: Past {
+    if @tracks(past, edits, step) and are_true(clues, past) {
+      past.bears_out(@size, edits, step) and are_true(old clues, past)
     }
   }
 
@@ -213,6 +255,11 @@ spec fn Trace.tracks(self, past: Past, edits: [Edit], steps: Int) -> Bool {
   every place in 0..@size {
     bit_from(@origin(place), past) == past.held(@size, edits, steps, place)
   }
+}
+
+// Whether the origins give the damaged record.
+spec fn Trace.shows(self, damaged: [u8], past: Past) -> Bool {
+  every place in 0..8 * damaged.size { get_bit(damaged, place) == bit_from(@origin(place), past) }
 }
 
 // Whether every bit that's taken as known had that value.

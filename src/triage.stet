@@ -56,6 +56,9 @@ pub fn triage(layouts: Layouts, damaged: [u8], edits: [Edit]) -> List<Verdict> {
   proved require are_edits_of(edits, layouts.wrong)
   claim if succeeds { result.size == layouts.real.fields.size }
 
+  // A record is refused just when it contradicts the log. So one that gets verdicts has a past.
+  claim succeeds == any past: Past { past.explains(damaged, edits) }
+
   // Whatever really happened, every recovered value is right, and every range includes its value.
   claim every past: Past {
     if past.explains(damaged, edits) {
@@ -93,6 +96,7 @@ pub fn triage(layouts: Layouts, damaged: [u8], edits: [Edit]) -> List<Verdict> {
   }
 
   history = replay.replay(damaged, edits)
+  proof replay.has_a_past(history)
   intents = intents_of(layouts, edits)
   strays = stray_spans(layouts, edits)
   List.filled_by(layouts.real.fields.size, index => {

@@ -1,0 +1,55 @@
+// Builds a past that agrees with all that a replay has learned.
+part of replay
+
+// The same past, except for the bit from one origin.
+spec fn with_bit(past: Past, origin: Origin, is_set: Bool) -> Past {
+  claim every other: Origin {
+    bit_from(other, result) == if other == origin { is_set } else { bit_from(other, past) }
+  }
+
+  match origin {
+    :original(place) => Past { ..past, original: with_member(past.original, place, is_set) }
+    :entered(step, bit) => Past { ..past, entered: with_member(past.entered, (step, bit), is_set) }
+  }
+}
+
+spec fn with_member<T: Key>(set: SpecSet<T>, item: T, is_member: Bool) -> SpecSet<T> {
+  if is_member { set.with_key(item) } else { set.without(item) }
+}
+
+// A past whose original record starts with the first `count` bits of this one.
+spec fn starting_as(record: [u8], count: Size) -> Past {
+  require count <= 8 * record.size
+  claim every place in 0..count { result.original.has(place) == get_bit(record, place) }
+
+  if count == 0 { return Past { original: SpecSet(), entered: SpecSet() } }
+  with_bit(starting_as(record, count - 1), :original(count - 1), get_bit(record, count - 1))
+}
+
+// The same past, except that these origins have the values that were learned for them.
+spec fn with_learned(past: Past, learned: Map<Origin, Bool>, origins: [Origin]) -> Past {
+  claim every origin: Origin {
+    bit_from(origin, result)
+      == if origins.has(origin) { learned.get(origin) == true } else { bit_from(origin, past) }
+  }
+
+  last = origins.last() else return past
+  with_bit(
+    with_learned(past, learned, origins[..origins.size - 1]),
+    last,
+    learned.get(last) == true,
+  )
+}
+
+pub proof fn has_a_past(history: Replay) {
+  claim any past: Past { history.is_true_of(past) }
+
+  as_found = starting_as(history.damaged, 8 * history.damaged.size)
+  past = with_learned(as_found, history.learned, history.learned.keys())
+  prove every place in 0..8 * history.damaged.size {
+    history.trace.written.has(place)
+      or bit_from(:original(place), past) == get_bit(history.damaged, place)
+  }
+
+  prove history.is_true_of(past)
+}
