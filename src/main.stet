@@ -74,7 +74,7 @@ fn repair_record(given: Inputs, name: Str, apply_missed: Bool, edit report: Repo
       and last Report.add(_, name, damaged, verdicts) returned _
       and every past: Past {
         if past.explains(damaged, given.edits_of(name)) {
-          is_right_or_listed(past, given.layouts, given.edits_of(name), verdicts, result)
+          is_right_or_listed(past, given.layouts, damaged, given.edits_of(name), verdicts, result)
         }
       }
   }

@@ -54,6 +54,35 @@ pub spec fn is_sound(remedy: Remedy, past: Past, field: Field, right: Value?) ->
   }
 }
 
+// Whether there are two values, and they aren't the same.
+spec fn differ(first: Value?, second: Value?) -> Bool {
+  first is some(a) and second is some(b) and not is_same_value(a.bits, a.kind, b.bits, b.kind)
+}
+
+// Whether there's no value to write in a field, for the reason that's given.
+spec fn must_be_measured(
+  reason: Reason,
+  past: Past,
+  layouts: Layouts,
+  damaged: [u8],
+  edits: [Edit],
+  field: Field,
+) -> Bool {
+  right = right_value(past, layouts, edits, field)
+  match reason {
+    :overwritten | :edit_lost => any other: Past {
+      other.explains(damaged, edits) and differ(right_value(other, layouts, edits, field), right)
+    }
+    :edit_does_not_fit => right is some(meant) and not fits(meant.bits, meant.kind, field.format)
+    :no_such_source => right is none
+  }
+}
+
+// The value that a field is meant to hold, given its intent if it was edited.
+spec fn meant_value(intent: Intent?, past: Past, layouts: Layouts, field: Field) -> Value? {
+  if intent is some(meant) { value_of(meant, past, layouts) } else { held_at_first(past, field) }
+}
+
 // The value that an intent stands for.
 spec fn value_of(intent: Intent, past: Past, layouts: Layouts) -> Value? {
   setting = try layouts.wrong.fields.get(intent.setting)
@@ -122,11 +151,12 @@ pub spec fn spares_the_rest(
     })
 }
 
-// Whether each field of a repaired record holds its right value, unless its verdict lists it as one
-// to measure again or as a missed edit, and all that the verdicts say is true.
+// Whether each field of a repaired record holds its right value, unless its verdict lists it as a
+// missed edit or as one that has to be measured again, and all that the verdicts say is true.
 pub spec fn is_right_or_listed(
   past: Past,
   layouts: Layouts,
+  damaged: [u8],
   edits: [Edit],
   verdicts: [Verdict],
   repaired: [u8],
@@ -138,6 +168,9 @@ pub spec fn is_right_or_listed(
       :damaged(:recovered(bits)) =>
         holds(repaired, field, right) and field.span.read(repaired) == bits
       :damaged(remedy) | :missed(remedy) => is_sound(remedy, past, field, right)
+        and if remedy is :measure(loss) {
+          must_be_measured(loss.reason, past, layouts, damaged, edits, field)
+        }
     }
   }
 }

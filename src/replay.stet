@@ -110,6 +110,10 @@ pub fn Replay.original(self, span: Span) -> List<Bool?> {
     if @is_true_of(past) { matches(past.original_value(span), result) }
   }
 
+  claim if result.has(none) { @leaves_original_open(span) } by {
+    if result.find(none) is some(bit) { original_can_differ(self, span, bit) }
+  }
+
   List.filled_by(span.width, bit => @value(:original(span.place_of(bit))))
 }
 
@@ -117,6 +121,10 @@ pub fn Replay.original(self, span: Span) -> List<Bool?> {
 pub fn Replay.entered(self, step: Size, width: Size) -> List<Bool?> {
   claim every past: Past {
     if @is_true_of(past) { matches(past.entered_value(step, width), result) }
+  }
+
+  claim if result.has(none) { @leaves_entered_open(step, width) } by {
+    if result.find(none) is some(bit) { entered_can_differ(self, step, width, bit) }
   }
 
   List.filled_by(width, bit => @value(:entered(step, bit)))
@@ -268,4 +276,26 @@ pub spec fn Replay.is_true_of(self, past: Past) -> Bool {
     and (every place in 0..8 * @damaged.size {
       @trace.written.has(place) or get_bit(@damaged, place) == past.original.has(place)
     })
+}
+
+// Whether, whatever a span really held at first, it could as well have held something else.
+spec fn Replay.leaves_original_open(self, span: Span) -> Bool {
+  every past: Past {
+    if @is_true_of(past) {
+      any other: Past {
+        @is_true_of(other) and other.original_value(span) != past.original_value(span)
+      }
+    }
+  }
+}
+
+// The same, for the value that was entered by the edit at this position.
+spec fn Replay.leaves_entered_open(self, step: Size, width: Size) -> Bool {
+  every past: Past {
+    if @is_true_of(past) {
+      any other: Past {
+        @is_true_of(other) and other.entered_value(step, width) != past.entered_value(step, width)
+      }
+    }
+  }
 }

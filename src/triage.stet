@@ -9,7 +9,7 @@ import ./layout { Field, Layout }
 import ./past { Past }
 import ./replay { Replay }
 import ./span { Span, are_apart, get_bit, have_same_places }
-import ./value { Format, Kind, Range, includes, is_same_value, matches }
+import ./value { Format, Kind, Range, fits, includes, is_same_value, matches }
 
 pub type Layouts {
   pub readonly real: Layout,
@@ -81,6 +81,17 @@ pub fn triage(layouts: Layouts, damaged: [u8], edits: [Edit]) -> List<Verdict> {
     }
   }
 
+  // Nobody is sent to measure a value that could have been recovered.
+  claim every past: Past {
+    if past.explains(damaged, edits) {
+      succeeds and every index, field in layouts.real.fields {
+        if result[index] is :damaged(:measure(loss)) | :missed(:measure(loss)) {
+          must_be_measured(loss.reason, past, layouts, damaged, edits, field)
+        }
+      }
+    }
+  }
+
   // A field is damaged if a stray write reached it, and only then.
   claim if succeeds {
     every index, field in layouts.real.fields {
@@ -102,6 +113,10 @@ pub fn triage(layouts: Layouts, damaged: [u8], edits: [Edit]) -> List<Verdict> {
   List.filled_by(layouts.real.fields.size, index => {
     field = layouts.real.fields[index]
     intent = edited_intent(intents, layouts.settings[index])
+    prove every past: Past {
+      right_value(past, layouts, edits, field) == meant_value(intent, past, layouts, field)
+    }
+
     if strays.any(stray => stray.overlaps(field.span)) {
       return :damaged(remedy_for(layouts, history, field, intent))
     }
@@ -278,16 +293,21 @@ fn intended_value(layouts: Layouts, history: Replay, intent: Intent) -> Partial?
 fn remedy_for(layouts: Layouts, history: Replay, field: Field, intent: Intent?) -> Remedy {
   claim every past: Past {
     if history.is_true_of(past) {
-      is_sound(
-        result,
-        past,
-        field,
-        if intent is some(meant) {
-          value_of(meant, past, layouts)
-        } else {
-          held_at_first(past, field)
-        },
-      )
+      is_sound(result, past, field, meant_value(intent, past, layouts, field))
+    }
+  }
+
+  claim every past: Past {
+    if history.is_true_of(past) and result is :measure(loss) {
+      right = meant_value(intent, past, layouts, field)
+      match loss.reason {
+        :overwritten | :edit_lost => any other: Past {
+          history.is_true_of(other) and differ(meant_value(intent, other, layouts, field), right)
+        }
+        :edit_does_not_fit =>
+          right is some(meant) and not fits(meant.bits, meant.kind, field.format)
+        :no_such_source => right is none
+      }
     }
   }
 

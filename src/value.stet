@@ -40,6 +40,13 @@ pub spec fn is_same_value(a: [Bool], a_kind: Kind, b: [Bool], b_kind: Kind) -> B
   }
 }
 
+// Whether some value in a format is the same as this one.
+pub spec fn fits(bits: [Bool], kind: Kind, format: Format) -> Bool {
+  any other: List<Bool> {
+    other.size == format.width and is_same_value(bits, kind, other, format.kind)
+  }
+}
+
 // Returns the value, if every one of its bits is known.
 pub fn determined(partial: [Bool?]) -> List<Bool>? {
   claim (result is none) == any bit in partial { bit is none }
@@ -80,6 +87,8 @@ pub fn Format.convert(self, bits: [Bool], to: Format) -> List<Bool>? {
   claim if result is some(converted) {
     converted.size == to.width and is_same_value(bits, @kind, converted, to.kind)
   }
+
+  claim if result is none { not fits(bits, @kind, to) }
 
   if self == to { return copy bits }
   if @kind is :bytes or to.kind is :bytes { return none }
@@ -143,12 +152,42 @@ proof fn grows_with_each_bit(low: [Bool], high: [Bool], kind: Kind) {
   if low.size > 0 { grows_with_each_bit(low[1..], high[1..], kind) }
 }
 
+// A number's binary digits are the bits that stand for it.
+proof fn has_its_bits(bits: [Bool], kind: Kind, bit: Size) {
+  require bit < bits.size
+  claim bits[bit] == ((number_of(bits, kind) >> bit).floor_mod(2) == 1)
+
+  if bit > 0 { has_its_bits(bits[1..], kind, bit - 1) }
+}
+
+// In one format, different bits are a different value.
+pub proof fn has_one_form(a: [Bool], b: [Bool], kind: Kind) {
+  require a.size == b.size
+
+  about is_same_value(a, kind, b, kind)
+  claim is_same_value(a, kind, b, kind) == (a == b)
+
+  if a.size > 0 { has_one_form(a[1..], b[1..], kind) }
+}
+
 // Returns none if the number doesn't fit, which is when its low bits read back as another.
 fn Format.encode(self, number: i128) -> List<Bool>? {
   require @kind is not :bytes
+  claim every other: List<Bool> {
+    if other.size == @width and number_of(other, @kind) == number { result == other }
+  }
 
   word = u64.wrap(number)
   bits = List.filled_by(@width, bit => (word >> bit) & 1 == 1)
+  prove every other: List<Bool> {
+    if other.size == @width and number_of(other, @kind) == number { bits == other }
+  } by {
+    prove every bit in 0..@width { bits[bit] == other[bit] } by {
+      has_its_bits(other, @kind, bit)
+      prove (word >> bit) & 1 == (number >> bit) & 1 by { cases bit }
+    }
+  }
+
   if @number(bits) == number { bits } else { none }
 }
 

@@ -1,4 +1,5 @@
-// Builds a past that agrees with all that a replay has learned.
+// Builds pasts that agree with all that a replay has learned: one to show that there is one, and a
+// second that differs from it in a bit that isn't known.
 part of replay
 
 // The same past, except for the bit from one origin.
@@ -52,4 +53,46 @@ pub proof fn has_a_past(history: Replay) {
   }
 
   prove history.is_true_of(past)
+}
+
+spec fn Replay.is_unknown(self, origin: Origin) -> Bool {
+  not @learned.has(origin) and if origin is :original(place) { @trace.written.has(place) }
+}
+
+// The same past with one bit changed. Nothing rules that out if the bit isn't known.
+spec fn Replay.flipped(self, past: Past, origin: Origin) -> Past {
+  claim bit_from(origin, result) != bit_from(origin, past)
+  claim if @is_true_of(past) and @is_unknown(origin) { @is_true_of(result) } by {
+    prove every place: Size {
+      bit_from(:original(place), result) == result.original.has(place)
+    }
+  }
+
+  with_bit(past, origin, not bit_from(origin, past))
+}
+
+proof fn original_can_differ(history: Replay, span: Span, bit: Size) {
+  require bit < span.width, history.is_unknown(:original(span.place_of(bit)))
+  claim history.leaves_original_open(span)
+
+  prove every past: Past {
+    if history.is_true_of(past) {
+      other = history.flipped(past, :original(span.place_of(bit)))
+      history.is_true_of(other)
+        and other.original_value(span)[bit] != past.original_value(span)[bit]
+    }
+  }
+}
+
+proof fn entered_can_differ(history: Replay, step: Size, width: Size, bit: Size) {
+  require bit < width, history.is_unknown(:entered(step, bit))
+  claim history.leaves_entered_open(step, width)
+
+  prove every past: Past {
+    if history.is_true_of(past) {
+      other = history.flipped(past, :entered(step, bit))
+      history.is_true_of(other)
+        and other.entered_value(step, width)[bit] != past.entered_value(step, width)[bit]
+    }
+  }
 }
