@@ -1,8 +1,9 @@
 #!/usr/bin/env python3
-"""Damages a large fleet for real, repairs it with $PROGRAM, and compares the results with the truth.
+"""Damages fleets for real, repairs them with $PROGRAM, and compares the results with the truth.
 
 It covers what the exhaustive model in src/ is too small for: wide fields, both byte orders and
-bytes. An argument sets the number of records.
+bytes. One large fleet has unrelated layouts, and many small ones have layouts that nearly agree.
+An argument sets the number of records in the large one.
 """
 import csv
 import os
@@ -11,8 +12,10 @@ import subprocess
 import sys
 import time
 from collections import Counter, namedtuple
+from functools import cache
+from pathlib import Path
 
-RECORD_SIZE = 256
+OVERHANG = 16  # The wrong layout has this many more bytes than the records do.
 rng = random.Random(1)
 
 
@@ -34,6 +37,18 @@ class Field(namedtuple("Field", "name offset size order kind low width")):
         word = self.word(record) & ~(((1 << self.width) - 1) << self.low) | bits << self.low
         record[self.offset:self.offset + self.size] = word.to_bytes(self.size, self.order)
 
+    @cache
+    def places(self):
+        """Returns a mask of the record for each of the field's bits, lowest first."""
+        records = [bytearray(self.offset + self.size) for _ in range(self.width)]
+        for bit, record in enumerate(records):
+            self.put(record, self.value_of(1 << bit))
+        return [int.from_bytes(record, "little") for record in records]
+
+    @cache
+    def mask(self):
+        return sum(self.places())
+
     def line(self):
         if self.kind == "bytes":
             return f"{self.name} {self.offset} bytes {self.size}\n"
@@ -41,35 +56,99 @@ class Field(namedtuple("Field", "name offset size order kind low width")):
         return f"{self.name} {self.offset} {word} bits {self.low}-{self.low + self.width - 1}\n"
 
 
-def make_layout(path, size):
+def draw_layout(size):
     fields, offset = {}, 0
     for name in rng.sample([f"f{n}" for n in range(100)], 100):
-        length, kind = rng.choice([1, 2, 2, 3, 4, 8]), rng.choice(["u", "u", "i", "i", "bytes"])
+        kind = rng.choice(["u", "u", "i", "i", "bytes"])
+        length = rng.choice([1, 2, 2, 3, 4, 8, rng.randint(1, 12 if kind == "bytes" else 8)])
         if offset + length > size:
             break
         order = "big" if kind == "bytes" else rng.choice(["little", "big"])
         low, spare = (0, 0) if kind == "bytes" else (rng.choice([0, 0, 3]), rng.choice([0, 0, 2]))
         fields[name] = Field(name, offset, length, order, kind, low, 8 * length - low - spare)
         offset += length
-    with open(path, "w") as file:
-        file.writelines([f"size {size}\n"] + [field.line() for field in fields.values()])
     return fields
 
 
-def damage(name, original, log):
-    """Returns the damaged record, each setting's right value, and a mask of the bits written."""
-    record, written = bytearray(original + bytes(16)), bytearray(RECORD_SIZE + 16)
-    right = {field.name: field.get(original) for field in real.values()}
-    for target in rng.choices(list(wrong.values()), k=rng.randrange(20)):
-        source = rng.choice(alike[target.name]) if rng.random() < 0.2 else None
-        value = source.get(record) if source else target.value_of(rng.getrandbits(target.width))
-        right[target.name] = right.get(source.name) if source else value
-        old, new = (rng.choice([logged, ""]) for logged in (target.get(record), value))
-        log.writerow([name, target.name, old, new, source.name if source else ""])
+def vary(field):
+    """Returns the field as a similar model might have it, and often just as it is."""
+    choices = [field, field]
+    if field.size <= 8:
+        whole = field._replace(low=0, width=8 * field.size)
+        choices += [whole._replace(kind="u"), whole._replace(kind="bytes", order="big")]
+    if field.kind != "bytes":
+        choices += [
+            field._replace(order="big" if field.order == "little" else "little"),
+            field._replace(kind="u" if field.kind == "i" else "i"),
+            field._replace(width=field.width - 1),
+        ]
+    if field.kind != "bytes" and field.size < 8:  # These are the same bits, in a longer word.
+        longer = field._replace(size=field.size + 1)
+        choices.append(longer._replace(low=field.low + 8) if field.order == "big" else longer)
+    return rng.choice(choices)
+
+
+def draw_similar_layout(real, size):
+    """Varies each field, swaps two names, and adds a copy of one field past the record's end."""
+    fields = [vary(field) for field in real.values()]
+    fields.append(rng.choice(fields)._replace(name="extra", offset=size))
+    a, b = rng.sample(list(real), 2)
+    names = [{a: b, b: a}.get(field.name, field.name) for field in fields]
+    return {name: field._replace(name=name) for name, field in zip(names, fields)}
+
+
+# `entered` is none for a copy. `beyond` is what the utility finds past the record's end.
+Edit = namedtuple("Edit", "target source entered beyond logs_old logs_new")
+
+
+def draw_edits(wrong):
+    edits, settings = [], list(wrong.values())
+    for target in rng.choices(settings, k=rng.randrange(20)):
+        source, entered = None, target.value_of(rng.getrandbits(target.width))
+        if rng.random() < 0.2:
+            alike = [s for s in settings if (s.kind, s.width) == (target.kind, target.width)]
+            source, entered = rng.choice(alike), None
+        logs_old, logs_new = rng.random() < 0.5, rng.random() < 0.5
+        edits.append(Edit(target, source, entered, rng.randbytes(OVERHANG), logs_old, logs_new))
+    return edits
+
+
+def damage(original, edits):
+    """Returns all that the service manager gets to see: the damaged record and the log's rows."""
+    record, rows = bytearray(original), []
+    for target, source, entered, beyond, logs_old, logs_new in edits:
+        record[len(original):] = beyond
+        value = source.get(record) if source else entered
+        old, new = target.get(record) if logs_old else "", value if logs_new else ""
+        rows.append([target.name, old, new, source.name if source else ""])
         target.put(record, value)
-        target.put(written, target.value_of(-1))
-        record[RECORD_SIZE:] = rng.randbytes(16)
-    return bytes(record[:RECORD_SIZE]), right, written
+    return bytes(record[:len(original)]), rows
+
+
+def right_values(real, original, edits):
+    """Returns what each setting would hold if the utility had used the real layout."""
+    right = {field.name: field.get(original) for field in real.values()}
+    for edit in edits:
+        right[edit.target.name] = right.get(edit.source.name) if edit.source else edit.entered
+    return right
+
+
+def agrees(real, setting):
+    field = real.get(setting.name)
+    return field is not None and (field.kind, field.places()) == (setting.kind, setting.places())
+
+
+def stray_bits(real, edits):
+    """Returns a mask of the bits that stray writes reached."""
+    misplaced, mask = set(), 0
+    for target, source, *_ in edits:
+        has_bad_source = source and (source.name in misplaced or not agrees(real, source))
+        if has_bad_source or not agrees(real, target):
+            misplaced.add(target.name)
+            mask |= target.mask()
+        else:
+            misplaced.discard(target.name)
+    return mask
 
 
 def rows_of(path):
@@ -77,55 +156,116 @@ def rows_of(path):
         return list(csv.DictReader(file))
 
 
-real, wrong = make_layout("real", RECORD_SIZE), make_layout("wrong", RECORD_SIZE + 16)
-alike = {
-    a.name: [b for b in wrong.values() if (a.kind, a.width) == (b.kind, b.width)]
-    for a in wrong.values()
-}
-os.mkdir("fleet")
-truth = {}
-with open("log.csv", "w", newline="") as log_file:
-    log = csv.writer(log_file)
-    log.writerow(["record", "setting", "old", "new", "copied_from"])
-    for number in range(int(sys.argv[1]) if sys.argv[1:] else 5000):
-        name, original = f"{number}.bin", rng.randbytes(RECORD_SIZE)
-        truth[name] = (original, *damage(name, original, log))
-        with open(f"fleet/{name}", "wb") as file:
-            file.write(truth[name][1])
+def rows_by_field(path):
+    rows = rows_of(path)
+    by_field = {(row["record"], row["field"]): row for row in rows}
+    assert len(by_field) == len(rows), f"no field is in {path} twice"
+    return by_field
 
-start = time.monotonic()
-arguments = "--real real --wrong wrong --log log.csv fleet --out out".split()
-subprocess.run([os.environ["PROGRAM"], *arguments], check=True)
-print(f"took {time.monotonic() - start:.2f} s")
 
-recovered = {(row["record"], row["field"]): row for row in rows_of("out/recovered.csv")}
-remeasure = {(row["record"], row["field"]): row for row in rows_of("out/remeasure.csv")}
-seen = Counter()
-for statuses in rows_of("out/fields.csv"):
-    name = statuses["record"]
-    original, damaged, right, written = truth.pop(name)
-    expected = bytearray(damaged)
-    for field in real.values():
-        key, status, value = (name, field.name), statuses[field.name], right[field.name]
-        seen[status] += 1
-        assert (status == "untouched") == (field.get(written) == field.value_of(0)), key
-        if key in recovered:
-            assert recovered[key]["recovered"] == str(value) and status != "lost", key
-            if status == "recoverable":
-                field.put(expected, value)
-        elif key in remeasure:
-            row = remeasure[key]
-            seen[row["reason"]] += 1
-            assert status != "recoverable", key
-            if field.kind != "bytes":
-                low, high = int(row["original_low"]), int(row["original_high"])
-                assert low <= field.get(original) <= high, key
-            if row["edited_low"]:
-                assert int(row["edited_low"]) <= value <= int(row["edited_high"]), key
-        else:
-            assert status == "untouched" and field.get(damaged) == value, key
-    with open(f"out/records/{name}", "rb") as file:
-        assert file.read() == expected, name
+class Fleet:
+    """Damaged records in a folder of their own, with the two layouts and the log."""
 
-assert not truth, "every record has a row"
-assert len(seen) == 7, f"every status and every reason came up: {seen}"
+    def __init__(self, folder, size, real, wrong, count):
+        self.folder, self.real, self.wrong, self.pasts = Path(folder), real, wrong, {}
+        os.makedirs(self.folder / "fleet")
+        for name, fields, length in ("real", real, size), ("wrong", wrong, size + OVERHANG):
+            lines = [field.line() for field in fields.values()]
+            (self.folder / name).write_text(f"size {length}\n" + "".join(lines))
+        with open(self.folder / "log.csv", "w", newline="") as log_file:
+            log = csv.writer(log_file)
+            log.writerow(["record", "setting", "old", "new", "copied_from"])
+            for number in range(count):
+                name = f"{number}.bin"
+                self.pasts[name] = rng.randbytes(size), draw_edits(wrong)
+                damaged, rows = damage(*self.pasts[name])
+                (self.folder / "fleet" / name).write_bytes(damaged)
+                log.writerows([name, *row] for row in rows)
+
+    def check(self, apply_missed, seen):
+        """Repairs the fleet, checks every result, and counts the kinds of result in `seen`."""
+        out = "applied" if apply_missed else "out"
+        arguments = f"--real real --wrong wrong --log log.csv fleet --out {out}".split()
+        arguments += ["--apply-missed"] if apply_missed else []
+        start = time.monotonic()
+        subprocess.run([os.environ["PROGRAM"], *arguments], cwd=self.folder, check=True)
+        print(f"took {time.monotonic() - start:.2f} s")
+
+        out = self.folder / out
+        recovered = rows_by_field(out / "recovered.csv")
+        remeasure = rows_by_field(out / "remeasure.csv")
+        rows = rows_of(out / "fields.csv")
+        assert [row["record"] for row in rows] == sorted(self.pasts), "every record has a row"
+        for statuses in rows:
+            name = statuses["record"]
+            repaired = self.check_record(name, apply_missed, statuses, recovered, remeasure, seen)
+            assert (out / "records" / name).read_bytes() == repaired, (out, name)
+        assert not recovered and not remeasure, "no row is left unchecked"
+
+    def check_record(self, name, apply_missed, statuses, recovered, remeasure, seen):
+        """Checks and removes the record's rows, and returns what its repaired copy should hold."""
+        original, edits = self.pasts[name]
+        damaged, _ = damage(original, edits)
+        assert (self.folder / "fleet" / name).read_bytes() == damaged, (self.folder, name)
+        right, strays = right_values(self.real, original, edits), stray_bits(self.real, edits)
+        edited = {edit.target.name for edit in edits}
+        repaired = bytearray(damaged)
+        for field in self.real.values():
+            key, where = (name, field.name), (self.folder, name, field.name, apply_missed)
+            status, found, value = statuses[field.name], field.get(damaged), right[field.name]
+            is_reached = field.mask() & strays != 0
+            is_listed = key in recovered or key in remeasure
+            assert (status != "untouched") == (is_reached or apply_missed and is_listed), where
+            assert is_reached or field.name in edited or not is_listed, where
+            seen[status] += 1
+            is_wide_edit = field.name in edited and field.width > 8
+            if is_wide_edit and agrees(self.real, self.wrong[field.name]):
+                seen[f"agreed and {status}"] += 1
+            if is_listed and not is_reached:
+                seen[f"missed and {status}"] += 1
+
+            if row := recovered.pop(key, None):
+                assert status != "lost" and (is_reached or found != value), where
+                assert (row["found"], row["recovered"]) == (str(found), str(value)), where
+                assert row["written"] == ("yes" if status == "recoverable" else "no"), where
+                if status == "recoverable":
+                    field.put(repaired, value)
+            elif row := remeasure.pop(key, None):
+                seen[row["reason"]] += 1
+                assert status != "recoverable", where
+                if field.kind != "bytes":
+                    low, high = int(row["original_low"]), int(row["original_high"])
+                    assert low <= field.get(original) <= high, where
+                if row["edited_low"]:
+                    assert int(row["edited_low"]) <= value <= int(row["edited_high"]), where
+            else:
+                assert status == "untouched" and found == value, where
+        return repaired
+
+
+def check_fleets(fleets, expected):
+    seen = Counter()
+    for fleet in fleets:
+        fleet.check(False, seen)
+        fleet.check(True, seen)
+    print(dict(seen))
+    assert set(expected) <= set(seen) <= set(RESULTS + AGREED), f"the kinds of result: {seen}"
+
+
+def similar_fleet(number):
+    real = draw_layout(40)
+    return Fleet(f"similar-{number}", 40, real, draw_similar_layout(real, 40), 100)
+
+
+STATUSES = ["untouched", "recoverable", "lost"]
+RESULTS = STATUSES + [f"missed and {status}" for status in STATUSES] + [
+    "overwritten",
+    "the edited value didn't survive",
+    "the edited value doesn't fit the real field",
+    "copied from a setting that this model lacks",
+]
+AGREED = [f"agreed and {status}" for status in STATUSES]
+
+count = int(sys.argv[1]) if sys.argv[1:] else 5000
+check_fleets([Fleet("large", 256, draw_layout(256), draw_layout(256 + OVERHANG), count)], RESULTS)
+check_fleets(map(similar_fleet, range(40)), RESULTS + AGREED)
