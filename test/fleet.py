@@ -16,6 +16,10 @@ from functools import cache
 from pathlib import Path
 
 OVERHANG = 16  # The wrong layout has this many more bytes than the records do.
+OVERWRITTEN = "overwritten"
+EDIT_LOST = "the edited value didn't survive"
+DOES_NOT_FIT = "the edited value doesn't fit the real field"
+NO_SUCH_SOURCE = "copied from a setting that this model lacks"
 rng = random.Random(1)
 
 
@@ -48,6 +52,15 @@ class Field(namedtuple("Field", "name offset size order kind low width")):
     @cache
     def mask(self):
         return sum(self.places())
+
+    def can_hold(self, value):
+        if self.kind == "bytes":
+            return isinstance(value, str) and len(value) == 2 + 2 * self.size
+        return isinstance(value, int) and self.value_of(value) == value
+
+    def neighbors(self, value):
+        """Yields all the bytes that differ from these in a single bit."""
+        return (self.value_of(int(value, 16) ^ 1 << bit) for bit in range(self.width))
 
     def line(self):
         if self.kind == "bytes":
@@ -133,6 +146,66 @@ def right_values(real, original, edits):
     return right
 
 
+# Where a value came from: the edit at position `step`, or with none, a real field's original value.
+Origin = namedtuple("Origin", "field step")
+
+
+def origin_of(name, real, edits):
+    """Follows a setting's right value back through the copies. Returns none if it has none."""
+    for step, edit in reversed(list(enumerate(edits))):
+        if edit.target.name == name:
+            if not edit.source:
+                return Origin(edit.target, step)
+            name = edit.source.name
+    return Origin(real[name], None) if name in real else None
+
+
+def damage_if(origin, value, original, edits):
+    """Returns what `damage` would have, had the value at this origin been another."""
+    original, edits = bytearray(original), list(edits)
+    if origin.step is None:
+        origin.field.put(original, value)
+    else:
+        edits[origin.step] = edits[origin.step]._replace(entered=value)
+    return damage(original, edits)
+
+
+def check_loss(row, field, right, real, original, edits, evidence):
+    """Checks that a field couldn't have been recovered, and that no narrower range would do.
+
+    A value is possible if the utility would have left the same record and log with it.
+    """
+
+    def is_possible(origin, value):
+        is_valid = origin.field.can_hold(value)
+        return is_valid and damage_if(origin, value, original, edits) == evidence
+
+    def check_range(column, origin, value):
+        """Returns the ends of the range that aren't the true value. Each has to be possible."""
+        low, high = row[f"{column}_low"], row[f"{column}_high"]
+        if origin is None or origin.field.kind == "bytes":
+            assert low == high == "", row
+            return set()
+        others = {int(low), int(high)} - {value}
+        assert int(low) <= value <= int(high), row
+        assert all(is_possible(origin, end) for end in others), row
+        return others
+
+    own, origin = Origin(field, None), origin_of(field.name, real, edits)
+    other_originals = check_range("original", own, field.get(original))
+    other_edits = check_range("edited", None if origin == own else origin, right)
+    if origin is None:
+        assert row["reason"] == NO_SUCH_SOURCE, row
+    elif row["reason"] == DOES_NOT_FIT:
+        assert not field.can_hold(right) and not other_edits, row
+    else:
+        assert row["reason"] == (OVERWRITTEN if origin == own else EDIT_LOST), row
+        if origin.field.kind == "bytes":
+            assert any(is_possible(origin, other) for other in origin.field.neighbors(right)), row
+        else:
+            assert other_originals if origin == own else other_edits, row
+
+
 def agrees(real, setting):
     field = real.get(setting.name)
     return field is not None and (field.kind, field.places()) == (setting.kind, setting.places())
@@ -205,7 +278,7 @@ class Fleet:
     def check_record(self, name, apply_missed, statuses, recovered, remeasure, seen):
         """Checks and removes the record's rows, and returns what its repaired copy should hold."""
         original, edits = self.pasts[name]
-        damaged, _ = damage(original, edits)
+        damaged, _ = evidence = damage(original, edits)
         assert (self.folder / "fleet" / name).read_bytes() == damaged, (self.folder, name)
         right, strays = right_values(self.real, original, edits), stray_bits(self.real, edits)
         edited = {edit.target.name for edit in edits}
@@ -233,11 +306,8 @@ class Fleet:
             elif row := remeasure.pop(key, None):
                 seen[row["reason"]] += 1
                 assert status != "recoverable", where
-                if field.kind != "bytes":
-                    low, high = int(row["original_low"]), int(row["original_high"])
-                    assert low <= field.get(original) <= high, where
-                if row["edited_low"]:
-                    assert int(row["edited_low"]) <= value <= int(row["edited_high"]), where
+                if not apply_missed:  # With it, check_fleets expects the same rows.
+                    check_loss(row, field, value, self.real, original, edits, evidence)
             else:
                 assert status == "untouched" and found == value, where
         return repaired
@@ -248,6 +318,8 @@ def check_fleets(fleets, expected):
     for fleet in fleets:
         fleet.check(False, seen)
         fleet.check(True, seen)
+        lists = [(fleet.folder / out / "remeasure.csv").read_text() for out in ("out", "applied")]
+        assert lists[0] == lists[1], f"--apply-missed changed what to measure in {fleet.folder}"
     print(dict(seen))
     assert set(expected) <= set(seen) <= set(RESULTS + AGREED), f"the kinds of result: {seen}"
 
@@ -258,12 +330,8 @@ def similar_fleet(number):
 
 
 STATUSES = ["untouched", "recoverable", "lost"]
-RESULTS = STATUSES + [f"missed and {status}" for status in STATUSES] + [
-    "overwritten",
-    "the edited value didn't survive",
-    "the edited value doesn't fit the real field",
-    "copied from a setting that this model lacks",
-]
+REASONS = [OVERWRITTEN, EDIT_LOST, DOES_NOT_FIT, NO_SUCH_SOURCE]
+RESULTS = STATUSES + REASONS + [f"missed and {status}" for status in STATUSES]
 AGREED = [f"agreed and {status}" for status in STATUSES]
 
 count = int(sys.argv[1]) if sys.argv[1:] else 5000
