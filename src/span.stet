@@ -76,10 +76,7 @@ pub spec fn have_same_places(a: Span, b: Span) -> Bool {
 
 pub proof fn same_places_cover(a: Span, b: Span) {
   require have_same_places(a, b)
-  claim every place: Size { a.covers(place) == b.covers(place) } by {
-    has_one_place(a, place)
-    has_one_place(b, place)
-  }
+  claim every place: Size { a.covers(place) == b.covers(place) }
 }
 
 pub fn Span.coincides(self, other: Span) -> Bool {
@@ -109,6 +106,7 @@ pub fn Span.write(self, edit record: [u8], value: [Bool]) {
   }
 
   for done, is_set in value {
+    // The bits before `done` are written, and nothing else has changed.
     invariant every place in 0..8 * record.size {
       get_bit(record, place)
         == if @bit_at(place) is some(bit) and bit < done {
@@ -121,8 +119,6 @@ pub fn Span.write(self, edit record: [u8], value: [Bool]) {
     // Writing this bit's one place finishes the bit.
     prove every place: Size {
       if @bit_at(place) == done { place == @place_of(done) }
-    } by {
-      has_one_place(self, place)
     }
 
     set_bit(edit record, @place_of(done), is_set)

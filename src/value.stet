@@ -182,10 +182,7 @@ fn Format.encode(self, number: i128) -> List<Bool>? {
   prove every other: List<Bool> {
     if other.size == @width and number_of(other, @kind) == number { bits == other }
   } by {
-    prove every bit in 0..@width { bits[bit] == other[bit] } by {
-      has_its_bits(other, @kind, bit)
-      prove (word >> bit) & 1 == (number >> bit) & 1 by { cases bit }
-    }
+    prove every bit in 0..@width { bits[bit] == other[bit] } by { has_its_bits(other, @kind, bit) }
   }
 
   if @number(bits) == number { bits } else { none }

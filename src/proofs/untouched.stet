@@ -71,17 +71,14 @@ proof fn survives_unless_reached(
       and is_shared(layouts.real, layouts.wrong.fields[setting]) {
     prove have_same_places(field.span, layouts.wrong.fields[setting].span)
     prove layouts.wrong.fields[setting].span.covers(field.span.place_of(0))
-    prove field.span.covers(field.span.place_of(0))
     stays_in_order(layouts, edits, edits.size, setting)
     in_order_is_right(past, layouts, edits, edits.size, setting)
   } else {
+    // A write that isn't stray stays inside some other real field.
     prove every step in 0..edits.size { are_apart(edits[step].target.span, field.span) } by {
       if not is_stray(layouts, edits, step) {
         setting = layouts.wrong.fields[edits[step].target.index]
-        prove is_shared(layouts.real, setting)
         if layouts.real.find(setting.name) is some(other) {
-          prove other != index
-          prove are_apart(layouts.real.fields[other].span, field.span)
           span.same_places_cover(layouts.real.fields[other].span, setting.span)
         }
       }
