@@ -7,7 +7,7 @@ import ./inputs { Inputs, Skipped, Unusable }
 import ./past { Past }
 import ./replay { Contradiction }
 import ./report { Report }
-import ./triage { is_right_or_listed, spares_the_rest }
+import ./triage { is_reached, is_right_or_listed, spares_the_rest }
 
 // Works out which settings survived after records were edited with the wrong layout, and repairs
 // what it can.
@@ -40,7 +40,7 @@ const output_options = system.TreeOptions {
   mode: 0o666,
 }
 
-// A record is saved only as its repair left it, and under its own name.
+// save_record is only given what the repair of that record returned.
 claim before save_record(_, name, repaired) { last repair_record(_, name, _, _) returned repaired }
 
 // Missed edits are applied only if the command line asks for that.
@@ -84,10 +84,17 @@ fn repair_record(given: Inputs, name: Str, apply_missed: Bool, edit report: Repo
     succeeds == any past: Past { past.explains(damaged, given.edits_of(name)) }
   }
 
-  // With --apply-missed, no edit is left as missed.
+  // The report calls a field damaged if a stray write reached it. Only --apply-missed adds others,
+  // and it leaves no edit as missed.
   claim before Report.add(_, _, _, verdicts) {
-    if apply_missed {
-      every verdict in verdicts { verdict is not :missed(_) }
+    every index, field in given.layouts.real.fields {
+      if is_reached(given.layouts, given.edits_of(name), field) {
+        verdicts[index] is :damaged(_)
+      } else if apply_missed {
+        verdicts[index] is not :missed(_)
+      } else {
+        verdicts[index] is not :damaged(_)
+      }
     }
   }
 
