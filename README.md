@@ -69,26 +69,46 @@ the input can't be used, and 3 if the results couldn't be saved.
 100,000 records of 256 bytes, with about a million edits, took 12 seconds and 450 MB.
 
 ## What's proved
-These hold for every original record and all entered values that could have led to the damaged
-record and the log. src/past.stet and src/promises.stet define the terms.
-- A recovered value is the one that the field would hold if the utility had used the real layout. So
-  a value that could have been either of two is never called recovered.
+A *past* is an original record and the entered values that lead to the damaged record and the log.
+These hold for every past, of the record that `repair_record` in src/main.stet returns and of the
+verdicts that it gives the report. src/past.stet and src/promises.stet define the terms.
+- A recovered value is the *right* one, which the field would hold if the utility had used the real
+  layout. So a value that could have been either of two is never called recovered.
+- Every field of a repaired record holds its right value, unless it's listed as one to measure again
+  or as a missed edit. With `--apply-missed`, no edit is left as missed.
+- A field that no stray write reached keeps its bits, and so does every gap between fields. With
+  `--apply-missed`, such a field can change only if the log has an edit of its setting.
+- Without `--apply-missed`, a field is called recoverable or lost if a stray write reached it, and
+  only then. Which writes are stray is defined by the two layouts and the log.
 - The original range of a lost number includes its original value. An edited range includes the value
   that the edit was meant to give it.
-- A truthful log is never taken for a contradiction.
-- Without `--apply-missed`, a field is called recoverable or lost only if a stray write reached it.
-  Deciding whether the layouts agree on a setting, which makes a write to it not stray, is only tested.
-- The repair writes the recoverable fields' values, and leaves every other field and every gap as it
-  was.
+- Nobody is sent to measure a value that could have been recovered. Either another past gives it a
+  different right value, or no bits of the real field can stand for it, or it has no right value.
+- A record that could be read is skipped if it has no past, which is when it contradicts the log, and
+  only then.
+
+These are proved of the whole command:
+- Missed edits are applied only if `--apply-missed` was given.
+- `save_record` is only given what `repair_record` returned for the same name.
+- It only writes by saving one new folder, after finding that `--out` isn't inside the records' folder.
 
 ## What's only tested
-- That nothing recoverable is given up, no damaged field is called untouched, ranges are as narrow
-  as they can be, and every contradiction is noticed. The verdicts on generated one-byte records are
-  compared with all of their possible histories, and test/fleet.py damages a fleet with wide fields
-  and compares the results with the truth.
-- Reading the layouts and the log, where a field's bits lie, `--apply-missed`, and the CSV files.
+- Reading the layouts and the log, and finding a record's file and its edits. The proofs start from
+  what was read. Of that, they show that fields are inside the record and don't overlap, and that
+  each edit names a setting of the wrong layout.
+- Where a field's bits lie, given its offset and byte order. The code and the claims share this.
+- That an edited number gets its second range, ranges are as narrow as they can be, and a missed edit
+  isn't listed if its field already holds the value.
+- Writing each record's file, turning the verdicts into the CSV files, the summary and the exit code,
+  and that every record in the folder gets a repaired copy or is listed as skipped.
 - That the results are whole or absent after a kill, a power loss, a disk error or a second run at
   the same time, in simulation.
 
+src/every_history.tests compares the verdicts on generated one-byte records with all of their
+possible histories. test/fleet.py damages fleets with wide fields, under layouts that are unrelated
+or nearly agree, and checks the built program's files with and without `--apply-missed`. Where a
+value is lost, it shows a second history with the same record and log, and one for each end of a
+range.
+
 Indexes and sums that aren't proved safe are checked as the program runs, and so is its limit of
-writing only to `--out`.
+writing only to `--out`. The proofs say nothing of a run that such a check stops.
