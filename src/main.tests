@@ -86,6 +86,16 @@ test "a record that can't be trusted is skipped, and the rest are repaired" with
   })
 }
 
+test "a space at the end of a record's name is part of the name" with scenarios {
+  with_fleet(() => {
+    write_file("fleet/one ", "\u{5}\u{6}\u{0}")
+    write_file("log.csv", "record,setting\none ,gain\none ,lamp\n")
+    expect run_command(repair).exit_code == 0
+    expect read_file_bytes("out/records/one ") == [6, 5, 0]
+    expect read_file_bytes("out/records/one") == [7, 9, 1]
+  })
+}
+
 test "a mistake in a layout or the log stops the run" with scenarios {
   with_fleet(() => {
     write_file("log.csv", "record,setting\none,gain\nthree,gain\n")
