@@ -1,4 +1,5 @@
 // These tests run the real main on a simulated machine.
+import csv
 import server/scenarios {
   CommandResult, check_all_or_nothing, check_concurrent, read_file, read_file_bytes, run_command,
   write_file,
@@ -93,6 +94,45 @@ test "a space at the end of a record's name is part of the name" with scenarios 
     expect run_command(repair).exit_code == 0
     expect read_file_bytes("out/records/one ") == [6, 5, 0]
     expect read_file_bytes("out/records/one") == [7, 9, 1]
+  })
+}
+
+// Pieces of file names that a reader might trim, fold, unquote or take for the end of a cell.
+table Piece | text: Str {
+  nothing   | ""
+  space     | " "
+  tab       | "\t"
+  newline   | "\n"
+  quote     | "\""
+  comma     | ","
+  zero      | "0"
+  small     | "é"
+  capital   | "É"
+  extension | ".bin"
+}
+
+test "edits are undone in the record that the log names, and no other" (first: Piece, last: Piece)
+    with scenarios {
+  edited = "{first.text}a{last.text}"
+  names = Piece.all.flat_map(piece => [
+    "{piece.text}a{last.text}",
+    "{first.text}a{piece.text}",
+    "a{piece.text}",
+    "A{piece.text}",
+  ])
+
+  var log = csv.Writer.for_programs(',')
+  log.write_row(["record", "setting"])
+  log.write_row([edited, "gain"])
+  log.write_row([edited, "lamp"])
+  with_fleet(() => {
+    write_file("log.csv", log.take_text())
+    for name in names { write_file("fleet/{name}", "\u{5}\u{6}\u{0}") }
+    expect run_command(repair).exit_code == 0
+    for name in names {
+      expect read_file_bytes("out/records/{name}")
+        == if name == edited { [6, 5, 0] } else { [5, 6, 0] }
+    }
   })
 }
 
