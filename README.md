@@ -43,7 +43,7 @@ are needed, but each value that you have can save a measurement.
 
 | Column | Holds |
 |-|-|
-| `record` | the record's file name |
+| `record` | the record's exact file name. Spaces around it count |
 | `setting` | the field of the wrong layout that was edited |
 | `old` | the value that the utility showed before the edit |
 | `new` | the value that it wrote |

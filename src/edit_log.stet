@@ -56,8 +56,7 @@ pub fn parse(text: Str, wrong: Layout) -> Map<Text, List<Edit>> fails Mistake {
     var reader = csv.named_reader(text, ',')
     check_columns(reader.names)
     while reader.next() {
-      record = cell(reader, "record") else fail mistake(reader, "the record is blank")
-      edits.get_or_insert(record, []).push(parse_edit(reader, wrong))
+      edits.get_or_insert(parse_record(reader), []).push(parse_edit(reader, wrong))
     }
   } catch csv.ParseError(e) {
     fail Mistake { line: e.line, message: "{e.kind.message()}" }
@@ -78,6 +77,13 @@ fn check_columns(names: [Text]) {
   if not names.has("record") or not names.has("setting") {
     fail Mistake { line: 1, message: "expected a header with the columns record and setting" }
   }
+}
+
+// The name isn't trimmed as the other cells are, since two files' names may differ by a space.
+fn parse_record(reader: csv.Reader) -> Text {
+  name = reader.get("record") else panic("the header has a record column")
+  if name.is_empty() { fail mistake(reader, "the record is blank") }
+  name
 }
 
 fn parse_edit(reader: csv.Reader, wrong: Layout) -> Edit {

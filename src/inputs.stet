@@ -30,7 +30,8 @@ pub fn load(real: Path, wrong: Path, log: Path, records: Path) -> Inputs fails U
     present = Set.of(names)
     for name, changes in edits {
       if not present.has(name) {
-        fail located(log, Mistake { line: changes[0].line, message: "there's no record {name}" })
+        message = "there's no record \"{name}\""
+        fail located(log, Mistake { line: changes[0].line, message })
       }
     }
 

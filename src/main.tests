@@ -139,7 +139,9 @@ test "edits are undone in the record that the log names, and no other" (first: P
 test "a mistake in a layout or the log stops the run" with scenarios {
   with_fleet(() => {
     write_file("log.csv", "record,setting\none,gain\nthree,gain\n")
-    expect run_command(repair) == refusal("log.csv:3: there's no record three")
+    expect run_command(repair) == refusal(`log.csv:3: there's no record "three"`)
+    write_file("log.csv", "record,setting\none ,gain\n")
+    expect run_command(repair) == refusal(`log.csv:2: there's no record "one "`)
     write_file("wrong", "size 3\nlamp 0 u16le\ngain 1 u8")
     expect run_command(repair) == refusal("wrong:3: gain overlaps lamp")
     expect run_command(repair.replace("--real real", "--real x"))
