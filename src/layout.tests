@@ -30,6 +30,11 @@ test "a file from Windows is read" {
   expect parse("\u{feff}size 1\r\nsize 0 u8\r\n").find("size") == 0
 }
 
+test "a comment ends where a lone CR ends its line" {
+  layout = parse("size 2  # bytes\rgain 0 u8\rlamp 1 u8\r")
+  expect layout.fields.map(field => field.name) == ["gain", "lamp"]
+}
+
 test "a layout starts with its size" {
   expect mistake_in(each("", "gain 0 u8", "size")) == "1: {expected_size}"
   expect mistake_in("\nsize -1") == "2: expected a number of bytes below 4 GiB, but found -1"
