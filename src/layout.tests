@@ -35,6 +35,37 @@ test "a comment ends where a lone CR ends its line" {
   expect layout.fields.map(field => field.name) == ["gain", "lamp"]
 }
 
+table Ending | text: Str {
+  lf         | "\n"
+  crlf       | "\r\n"
+  cr         | "\r"
+}
+
+// What may follow the words on a line.
+table Tail | text: Str {
+  nothing  | ""
+  blanks   | " \t"
+  comment  | "#"
+  field    | " # x 0 u8"
+}
+
+data Line { has_field: Bool, tail: Tail, ending: Ending }
+
+test "every field that's written is read, and no other" (first: Line, lines: List<Line>) {
+  var text = "size {lines.size}{first.tail.text}{first.ending.text}"
+  var written = List<(Text, Int)>()
+  for offset, line in lines {
+    if line.has_field {
+      text.add("f{offset} {offset} u8")
+      written.push(("f{offset}", offset))
+    }
+
+    text.add("{line.tail.text}{line.ending.text}")
+  }
+
+  expect parse(text).fields.map(field => (field.name, Int(field.span.offset))) == written
+}
+
 test "a layout starts with its size" {
   expect mistake_in(each("", "gain 0 u8", "size")) == "1: {expected_size}"
   expect mistake_in("\nsize -1") == "2: expected a number of bytes below 4 GiB, but found -1"
