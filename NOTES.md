@@ -37,4 +37,4 @@
   logged value that doesn't fit its setting, a copy between different types, a file that can't be read,
   or `--out` inside the records' folder.
 - A logged number in hex is the setting's raw bits, so 0xfe in an `i8` is -2.
-- A layout's size is below 4 GiB.
+- A layout's size is below 4 GiB, and its lines may end in LF, CR LF or CR.

@@ -35,7 +35,7 @@ pub fn Layout.find(self, name: Str) -> Size? {
 
 pub fn parse(text: Str) -> Layout fails Mistake {
   var layout: Layout? = none
-  for index, line in text.trim_prefix("\u{feff}").lines() {
+  for index, line in lines_of(text) {
     words = line.cut('#').0.words().list()
     if words.is_empty() { continue }
     {
@@ -50,6 +50,11 @@ pub fn parse(text: Str) -> Layout fails Mistake {
   }
 
   layout else fail Mistake { line: 1, message: expected_size }
+}
+
+// A lone CR ends a line too, or a comment would hide the fields that an editor shows below it.
+fn lines_of(text: Str) -> List<Text> {
+  text.replace("\r\n", "\n").replace("\r", "\n").lines().map(line => copy line)
 }
 
 const expected_size = "expected the record's size in bytes, as in `size 64`"
