@@ -33,6 +33,10 @@ test "a log may have no edits, but needs its header" {
     == `1: the column "copy_from" isn't one of record, setting, old, new, copied_from`
 }
 
+test "a mistake in the header is reported at the header's line" {
+  expect mistake_in("\n\n{each("record", "record,seting")}\n").starts_with("3: ")
+}
+
 test "an edit that the utility couldn't have made is refused" {
   header = "record,setting,old,new,copied_from\n"
   expect mistake_in("{header},a,,,") == "2: the record is blank"
