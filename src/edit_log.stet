@@ -54,7 +54,7 @@ pub fn parse(text: Str, wrong: Layout) -> Map<Text, List<Edit>> fails Mistake {
   var edits = Map<Text, List<Edit>>()
   {
     var reader = csv.named_reader(text, ',')
-    check_columns(reader.names)
+    check_columns(reader)
     while reader.next() {
       edits.get_or_insert(parse_record(reader), []).push(parse_edit(reader, wrong))
     }
@@ -67,15 +67,15 @@ pub fn parse(text: Str, wrong: Layout) -> Map<Text, List<Edit>> fails Mistake {
 
 // An unknown column is refused, since a misspelled copied_from would make a copy of stray bits look
 // like a value that someone entered.
-fn check_columns(names: [Text]) {
-  for name in names {
+fn check_columns(reader: csv.Reader) {
+  for name in reader.names {
     if not columns.has(name) {
-      fail Mistake { line: 1, message: "the column \"{name}\" isn't one of {columns.join(", ")}" }
+      fail mistake(reader, "the column \"{name}\" isn't one of {columns.join(", ")}")
     }
   }
 
-  if not names.has("record") or not names.has("setting") {
-    fail Mistake { line: 1, message: "expected a header with the columns record and setting" }
+  if not reader.names.has("record") or not reader.names.has("setting") {
+    fail mistake(reader, "expected a header with the columns record and setting")
   }
 }
 
