@@ -57,3 +57,12 @@ test "a byte coincides with the same byte of a word" {
   byte = Span { offset: 3, size: 1, order: :little, low_bit: 0, width: 8 }
   expect byte.coincides(Span { offset: 2, size: 2, order: :big, low_bit: 0, width: 8 })
 }
+
+test "each number under a large table is found without searching the table" {
+  size = 1 << 20
+  table = Span { offset: 0, size: u32(size), order: :little, low_bit: 0, width: 8 * size }
+  for offset in size - 10_000..size {
+    number = Span { offset: u32(offset), size: 1, order: :little, low_bit: 0, width: 8 }
+    expect table.overlaps(number) and number.overlaps(table)
+  }
+}
