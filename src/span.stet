@@ -2,6 +2,7 @@
 //
 // A place is the position of one bit in a record: 8 times its byte's offset, plus its position in
 // that byte, where 0 is the lowest. A value is a list of bits, lowest first.
+import cost
 
 pub type ByteOrder = little | big
 
@@ -56,6 +57,9 @@ pub spec fn are_apart(a: Span, b: Span) -> Bool {
 
 pub fn Span.overlaps(self, other: Span) -> Bool {
   claim result == not are_apart(self, other)
+
+  // So comparing one wide span with many narrow ones takes no longer than reading the narrow ones.
+  claim cost.steps() <= min(@width, other.width)
 
   if @end() <= other.offset or other.end() <= @offset { return false }
   for bit in 0..@width {
