@@ -62,12 +62,13 @@ pub fn Span.overlaps(self, other: Span) -> Bool {
   claim cost.steps() <= min(@width, other.width)
 
   if @end() <= other.offset or other.end() <= @offset { return false }
-  for bit in 0..@width {
-    if other.covers(@place_of(bit)) { return true }
+  (narrow, wide) = if @width <= other.width { (self, other) } else { (other, self) }
+  for bit in 0..narrow.width {
+    if wide.covers(narrow.place_of(bit)) { return true }
   }
 
-  prove every place: Size { not (@covers(place) and other.covers(place)) } by {
-    has_one_place(self, place)
+  prove every place: Size { not (narrow.covers(place) and wide.covers(place)) } by {
+    has_one_place(narrow, place)
   }
 
   false
