@@ -80,8 +80,8 @@ verdicts that it gives the report. src/past.stet and src/promises.stet define th
   `--apply-missed`, such a field can change only if the log has an edit of its setting.
 - Without `--apply-missed`, a field is called recoverable or lost if a stray write reached it, and
   only then. Which writes are stray is defined by the two layouts and the log.
-- The original range of a lost number includes its original value. An edited range includes the value
-  that the edit was meant to give it.
+- The original range of a lost number includes its original value. If an edit was meant to give it
+  another number, there's an edited range too, which includes that number.
 - Nobody is sent to measure a value that could have been recovered. Either another past gives it a
   different right value, or no bits of the real field can stand for it, or it has no right value.
 - A record that could be read is skipped if it has no past, which is when it contradicts the log, and
@@ -97,8 +97,8 @@ These are proved of the whole command:
   what was read. Of that, they show that fields are inside the record and don't overlap, and that
   each edit names a setting of the wrong layout.
 - Where a field's bits lie, given its offset and byte order. The code and the claims share this.
-- That an edited number gets its second range, ranges are as narrow as they can be, and a missed edit
-  isn't listed if its field already holds the value.
+- That ranges are as narrow as they can be, and a missed edit isn't listed if its field already holds
+  the value.
 - Writing each record's file, turning the verdicts into the CSV files, the summary and the exit code,
   and that every record in the folder gets a repaired copy or is listed as skipped.
 - That the results are whole or absent after a kill, a power loss, a disk error or a second run at

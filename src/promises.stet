@@ -44,13 +44,18 @@ pub spec fn holds(record: [u8], field: Field, value: Value?) -> Bool {
 }
 
 // A recovered value is the right one, and a loss's ranges include the original and the right one.
+// A field is just overwritten if its original value is the right one, so one range does for both.
 pub spec fn is_sound(remedy: Remedy, past: Past, field: Field, right: Value?) -> Bool {
   kind = field.format.kind
   match remedy {
     :recovered(bits) => right is some(meant) and is_same_value(meant.bits, meant.kind, bits, kind)
     :measure(loss) => includes(loss.original, past.original_value(field.span), kind)
-      and (loss.edited is none
-        or right is some(meant) and includes(loss.edited, meant.bits, meant.kind))
+      and match loss.reason {
+        :overwritten => loss.edited is none and right == held_at_first(past, field)
+        :no_such_source => loss.edited is none
+        :edit_lost | :edit_does_not_fit =>
+          right is some(meant) and includes(loss.edited, meant.bits, meant.kind)
+      }
   }
 }
 
