@@ -75,7 +75,8 @@ verdicts that it gives the report. src/past.stet and src/promises.stet define th
 - A recovered value is the *right* one, which the field would hold if the utility had used the real
   layout. So a value that could have been either of two is never called recovered.
 - Every field of a repaired record holds its right value, unless it's listed as one to measure again
-  or as a missed edit. With `--apply-missed`, no edit is left as missed.
+  or as a missed edit. A recovered edit isn't listed as missed if its field already holds the value.
+  With `--apply-missed`, no edit is left as missed.
 - A field that no stray write reached keeps its bits, and so does every gap between fields. With
   `--apply-missed`, such a field can change only if the log has an edit of its setting.
 - Without `--apply-missed`, a field is called recoverable or lost if a stray write reached it, and
@@ -97,8 +98,7 @@ These are proved of the whole command:
   what was read. Of that, they show that fields are inside the record and don't overlap, and that
   each edit names a setting of the wrong layout.
 - Where a field's bits lie, given its offset and byte order. The code and the claims share this.
-- That ranges are as narrow as they can be, and a missed edit isn't listed if its field already holds
-  the value.
+- That ranges are as narrow as they can be.
 - Writing each record's file, turning the verdicts into the CSV files, the summary and the exit code,
   and that every record in the folder gets a repaired copy or is listed as skipped.
 - That the results are whole or absent after a kill, a power loss, a disk error or a second run at

@@ -172,6 +172,8 @@ pub spec fn is_right_or_listed(
       :untouched => holds(repaired, field, right)
       :damaged(:recovered(bits)) =>
         holds(repaired, field, right) and field.span.read(repaired) == bits
+      :missed(:recovered(bits)) =>
+        is_sound(:recovered(bits), past, field, right) and field.span.read(repaired) != bits
       :damaged(remedy) | :missed(remedy) => is_sound(remedy, past, field, right)
         and if remedy is :measure(loss) {
           must_be_measured(loss.reason, past, layouts, damaged, edits, field)

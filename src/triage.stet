@@ -106,6 +106,13 @@ pub fn triage(layouts: Layouts, damaged: [u8], edits: [Edit]) -> List<Verdict> {
     }
   }
 
+  // An edit isn't listed as missed if its field holds the value anyway.
+  claim if succeeds {
+    every index, field in layouts.real.fields {
+      if result[index] is :missed(:recovered(bits)) { field.span.read(damaged) != bits }
+    }
+  }
+
   history = replay.replay(damaged, edits)
   proof replay.has_a_past(history)
   intents = intents_of(layouts, edits)
