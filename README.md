@@ -90,8 +90,10 @@ verdicts that it gives the report. src/past.stet and src/promises.stet define th
 
 These are proved of the whole command:
 - Missed edits are applied only if `--apply-missed` was given.
-- `save_record` is only given what `repair_record` returned for the same name.
-- It only writes by saving one new folder, after finding that `--out` isn't inside the records' folder.
+- `save_record` is only given what `repair_record` returned for the same name, and the report is
+  only told to skip a record that `repair_record` refused.
+- When `write_results` returns, one of those two was done for every record that was found.
+- It only writes by saving a new folder, after finding that `--out` isn't inside the records' folder.
 
 ## What's only tested
 - Reading the layouts and the log, and finding a record's file and its edits. The proofs start from
@@ -99,8 +101,7 @@ These are proved of the whole command:
   each edit names a setting of the wrong layout.
 - Where a field's bits lie, given its offset and byte order. The code and the claims share this.
 - That ranges are as narrow as they can be.
-- Writing each record's file, turning the verdicts into the CSV files, the summary and the exit code,
-  and that every record in the folder gets a repaired copy or is listed as skipped.
+- Writing each record's file, turning the verdicts into the CSV files, the summary and the exit code.
 - That the results are whole or absent after a kill, a power loss, a disk error or a second run at
   the same time, in simulation.
 

@@ -43,6 +43,9 @@ const output_options = system.TreeOptions {
 // save_record is only given what the repair of that record returned.
 claim before save_record(_, name, repaired) { last repair_record(_, name, _, _) returned repaired }
 
+// A record is only listed as skipped when its repair was refused.
+claim before Report.skip(_, name, _) { repair_record(_, name, _, _) failed Skipped }
+
 // Missed edits are applied only if the command line asks for that.
 claim before repair_record(_, _, apply_missed, _) {
   any cli.read<Options>(_, _, _, _, _) returned options { apply_missed == options.apply_missed }
@@ -81,7 +84,11 @@ fn repair_record(given: Inputs, name: Str, apply_missed: Bool, edit report: Repo
 
   // A record that could be read is skipped if it contradicts the log, and only then.
   claim every Inputs.read_record(_, _) returned damaged {
-    succeeds == any past: Past { past.explains(damaged, given.edits_of(name)) }
+    if any past: Past { past.explains(damaged, given.edits_of(name)) } {
+      succeeds
+    } else {
+      fails Skipped
+    }
   }
 
   // The report calls a field damaged if a stray write reached it. Only --apply-missed adds others,
@@ -117,6 +124,13 @@ fn save_record(edit tree: TreeWriter, name: Str, repaired: [u8]) {
 }
 
 fn write_results(given: Inputs, apply_missed: Bool, edit report: Report, edit tree: TreeWriter) {
+  // No record is left out without a word.
+  claim if succeeds {
+    every name in given.names {
+      save_record(_, name, _) returned _ or Report.skip(_, name, _) returned _
+    }
+  }
+
   tree.add_folder("records")
   for name in given.names {
     repaired = repair_record(given, name, apply_missed, edit report) catch Skipped(e) {
