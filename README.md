@@ -98,7 +98,7 @@ These are proved of the whole command:
 ## What's only tested
 - Reading the layouts and the log, and finding a record's file and its edits. The proofs start from
   what was read. Of that, they show that fields are inside the record and don't overlap, and that
-  each edit names a setting of the wrong layout.
+  each edit names a setting of the wrong layout and a record that was found.
 - Where a field's bits lie, given its offset and byte order. The code and the claims share this.
 - That ranges are as narrow as they can be.
 - Writing each record's file, turning the verdicts into the CSV files, the summary and the exit code.

@@ -18,6 +18,8 @@ pub type Inputs {
   edits: Map<Text, List<Edit>>,
 }
   claim every _, changes in @edits { are_edits_of(changes, @layouts.wrong) }
+  // No edit is for a record that won't be looked at.
+  claim every name, _ in @edits { @names.has(name) }
 
 pub fn load(real: Path, wrong: Path, log: Path, records: Path) -> Inputs fails Unusable {
   {
