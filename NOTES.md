@@ -8,6 +8,24 @@
   `--apply-missed` to have it written. Should that be the default?
 - **Which is the "original value" of a field that was both edited and damaged?** It could be what the
   field held before, or what the technician entered. A range is reported for each.
+- **Should a stray write between fields be reported?** Bits that the real layout doesn't declare stay
+  as they were found, with no mention, even if the log has their old value. They could be listed,
+  and restored where they're known.
+- **Should an edit of a setting that the real layout lacks be listed?** Only the damage that it did is.
+  So if the layouts spell one setting differently, as `gain` and `Gain`, its edited value is in no
+  report. The summary could name such settings.
+- **Should the log be able to identify a damaged record?** Run on its own output, the command can
+  swap two fields back and call them recoverable. A column with each damaged record's hash would stop
+  that. Nothing would show a missing row, short of a checksum in the record.
+- **Do the records have a checksum?** None is recalculated, so a scanner that checks one may refuse a
+  repaired record. A layout would have to say where it is and how it's worked out.
+- **Should a record with a lost field be kept apart?** It's in records/ with the rest, and that field
+  holds what the stray write left. Such records could go in a folder of their own, so that nobody
+  loads one before it's measured.
+- **Are the results private, and are they opened in a spreadsheet?** They get the usual permissions
+  of new files, even if the records were private. The CSV cells are exact, so a spreadsheet would round
+  a number of over 15 digits, and run a name that starts with `=`. Escaping those would alter what
+  a program reads.
 
 ## Rules that must always hold
 1. A value is called recovered only when every one of its bits is determined, and then it's the value

@@ -64,9 +64,11 @@ the utility left them. A missing row, or a record that's already repaired, can't
 | skipped.csv | each record that has the wrong size, isn't a file or contradicts the log. It gets no repaired copy |
 
 The exit code is 0 if every record was sorted, even with lost fields, 1 if some were skipped, 2 if
-the input can't be used, and 3 if the results couldn't be saved.
+the input can't be used, and 3 if the results couldn't be saved. If they were saved but the summary
+can't be printed, it's 101, or 141 for a closed pipe.
 
-100,000 records of 256 bytes, with about a million edits, took 12 seconds and 450 MB.
+100,000 records of 256 bytes, with about a million edits, took 12 seconds and 450 MB. Each bit
+that's written is traced, so one edit of a 1 MB `bytes` field takes 3 seconds and 750 MB.
 
 ## What's proved
 A *past* is an original record and the entered values that lead to the damaged record and the log.
