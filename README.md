@@ -94,7 +94,7 @@ These are proved of the whole command:
 - Missed edits are applied only if `--apply-missed` was given.
 - `save_record` is only given what `repair_record` returned for the same name, and the report is
   only told to skip a record that `repair_record` refused.
-- When `write_results` returns, one of those two was done for every record that was found.
+- When `write_results` returns, every record that was found has gone to `save_record` or been skipped.
 - It only writes by saving a new folder, after finding that `--out` isn't inside the records' folder.
 
 ## What's only tested
