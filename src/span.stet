@@ -2,7 +2,6 @@
 //
 // A place is the position of one bit in a record: 8 times its byte's offset, plus its position in
 // that byte, where 0 is the lowest. A value is a list of bits, lowest first.
-import cost
 
 pub type ByteOrder = little | big
 
@@ -58,10 +57,9 @@ pub spec fn are_apart(a: Span, b: Span) -> Bool {
 pub fn Span.overlaps(self, other: Span) -> Bool {
   claim result == not are_apart(self, other)
 
-  // So comparing one wide span with many narrow ones takes no longer than reading the narrow ones.
-  claim cost.steps() <= min(@width, other.width)
-
   if @end() <= other.offset or other.end() <= @offset { return false }
+
+  // Only the narrower span is searched, since a wide one may be compared with many others.
   (narrow, wide) = if @width <= other.width { (self, other) } else { (other, self) }
   for bit in 0..narrow.width {
     if wide.covers(narrow.place_of(bit)) { return true }

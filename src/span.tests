@@ -66,3 +66,15 @@ test "each number under a large table is found without searching the table" {
     expect table.overlaps(number) and number.overlaps(table)
   }
 }
+
+// Searching the table's 2^35 bits would run past a test's limit on steps.
+test "a narrow span is quickly compared with the widest, wherever it lies" (
+  small: SmallSpan,
+  offset: u32,
+  order: ByteOrder,
+) {
+  size = u32.max_value()
+  table = Span { offset: 0, size, order, low_bit: 0, width: 8 * Int(size) }
+  narrow = Span { ..small.span(), offset: min(offset, size - 2) }
+  expect table.overlaps(narrow) and narrow.overlaps(table)
+}
