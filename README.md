@@ -63,6 +63,10 @@ the utility left them. A missing row, or a record that's already repaired, can't
 | remeasure.csv | each value to measure again, and why. A number has the range of its original value, and of the edited value if there was one |
 | skipped.csv | each record that has the wrong size, isn't a file or contradicts the log. It gets no repaired copy |
 
+The results get the usual permissions of new files, even if the records were private. CSV cells are
+exact and aren't escaped for a spreadsheet, which may round a number of over 15 digits, or run a name
+that starts with `=`.
+
 The exit code is 0 if every record was sorted, even with lost fields, 1 if some were skipped, 2 if
 the input can't be used, and 3 if the results couldn't be saved. If they were saved but the summary
 can't be printed, it's 101, or 141 for a closed pipe.
