@@ -5,7 +5,8 @@ import server/scenarios {
   write_file,
 }
 
-const given = "--real real --wrong wrong --log log.csv fleet"
+const sources = "--real real --wrong wrong --log log.csv"
+const given = "{sources} fleet"
 const repair = "{given} --out out"
 
 // The utility has gain and lamp in each other's places. It edited both in `one`, and gain in `two`.
@@ -24,6 +25,36 @@ fn with_fleet(scene: fn()) {
     scene,
   )
 }
+
+// A machine with the two layouts, the log and these records.
+fn with_files(real: Str, wrong: Str, log: Str, records: [(Str, Str)], scene: fn()) {
+  scenarios.run(
+    main,
+    autostart: false,
+    files: [("real", real), ("wrong", wrong), ("log.csv", log)],
+    () => {
+      for (path, contents) in records { write_file(path, contents) }
+      scene()
+    },
+  )
+}
+
+// The utility has gain and dark in each other's places, and edited both in the record `one`.
+fn with_swap(records: [(Str, Str)], scene: fn()) {
+  with_files(
+    "size 2\ngain 0 u8\ndark 1 u8\n",
+    "size 2\ngain 1 u8\ndark 0 u8\n",
+    "record,setting\none,gain\none,dark\n",
+    records,
+    scene,
+  )
+}
+
+const swap_summary = """
+  1 record: 0 fields untouched, 2 recoverable, 0 lost
+  0 values to measure again, in remeasure.csv
+
+  """
 
 fn lines_of(path: Str) -> List<Text> {
   (read_file(path) else panic("{path} is missing")).lines().map(line => copy line)
@@ -163,6 +194,26 @@ test "the results never replace anything, or land among the records" with scenar
       expect run_command("{given} --out {out}")
         == refusal("--out can't be inside the folder of records")
     }
+  })
+}
+
+fn earlier_run(records: Str) -> CommandResult {
+  refusal("{records} holds the results of an earlier run, so give the damaged records instead")
+}
+
+test "a second run doesn't undo the repair" with scenarios {
+  with_swap([("fleet/one", "AB")], () => {
+    expect run_command(repair) == CommandResult { stdout: swap_summary }
+    expect read_file("out/records/one") == "BA"
+    expect run_command("{sources} out/records/ --out again --apply-missed")
+      == earlier_run("out/records/")
+    expect read_file("again/fields.csv") is none
+  })
+}
+
+test "a folder of damaged records may be called records" with scenarios {
+  with_swap([("records/one", "AB"), ("fields.csv", "my own notes\n")], () => {
+    expect run_command("{sources} records --out out") == CommandResult { stdout: swap_summary }
   })
 }
 
