@@ -1,5 +1,6 @@
 // These tests run the real main on a simulated machine.
 import csv
+import file_details
 import server/scenarios {
   CommandResult, check_all_or_nothing, check_concurrent, read_file, read_file_bytes, run_command,
   write_file,
@@ -214,6 +215,43 @@ test "a second run doesn't undo the repair" with scenarios {
 test "a folder of damaged records may be called records" with scenarios {
   with_swap([("records/one", "AB"), ("fields.csv", "my own notes\n")], () => {
     expect run_command("{sources} records --out out") == CommandResult { stdout: swap_summary }
+  })
+}
+
+test "a folder is refused just when it looks like results, however it's named" with scenarios {
+  name: Literal = each("records", "records2", "old-records")
+  absent = each("", "fields.csv", "recovered.csv", "remeasure.csv", "skipped.csv")
+  path = each(
+    "top/{name}",
+    "top/{name}/.",
+    "./top/../top//{name}/",
+    "links/records",
+    "links/other/",
+    "links/top/{name}",
+  )
+  with_swap([("top/{name}/one", "AB")], () => {
+    // Those beside a link don't count.
+    for report in ["fields.csv", "recovered.csv", "remeasure.csv", "skipped.csv"] {
+      if report != absent { write_file("top/{report}", "") }
+      write_file("links/{report}", "")
+    }
+
+    file_details.make_symlink("../top/{name}", "links/records")
+    file_details.make_symlink("records", "links/other")
+    file_details.make_symlink("../top", "links/top")
+    result = run_command("{sources} {path} --out out")
+    if name == "records" and absent == "" {
+      expect result == earlier_run(path) and read_file("out/fields.csv") is none
+    } else {
+      expect result == CommandResult { stdout: swap_summary }
+    }
+  })
+}
+
+test "results are recognized even if they lack a record that the log names" with scenarios {
+  with_swap([("fleet/one", "too long")], () => {
+    expect run_command(repair).exit_code == 1
+    expect run_command("{sources} out/records --out again") == earlier_run("out/records")
   })
 }
 

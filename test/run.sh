@@ -28,6 +28,18 @@ expect_text repaired/recovered.csv 'SC03.bin,motor_steps,1565,1624,yes'
 [ "$(od -An -tx1 -j4 -N4 repaired/records/SC01.bin)" = ' 10 04 f7 ff' ]
 cmp fleet/SC04.bin repaired/records/SC04.bin
 
+# The results aren't repaired again, from inside their folder or through a link.
+top=$PWD
+in_results() (cd repaired/records && "$@")
+ln -s repaired/records latest
+for records in . "$top/latest"; do
+  expect_exit 2 in_results "$PROGRAM" --real "$top/real.layout" --wrong "$top/wrong.layout" \
+    --log "$top/edits.csv" "$records" --out "$top/twice"
+  expect_text err 'earlier run'
+  [ ! -s out ]
+  [ ! -e twice ]
+done
+
 # Odd names are kept, and what isn't a regular file is skipped without being opened.
 cp fleet/SC04.bin 'fleet/spare, "né" 1'
 mkfifo fleet/pipe
