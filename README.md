@@ -25,6 +25,10 @@ the values meant for them are listed. Add `--apply-missed` to have them written 
 ## What you supply
 **The records** are a folder with one binary file for each scanner. They're only read.
 
+Repairing a record twice can undo the repair, so an earlier run's results are refused. That's any
+folder named `records` that has fields.csv, recovered.csv, remeasure.csv and skipped.csv beside it,
+however its path is spelled. A copy that's kept elsewhere isn't noticed.
+
 **A layout** gives the record's size in bytes, and then a line for each field. Fields with the same
 name in both layouts are the same setting, in the same units.
 
@@ -105,6 +109,7 @@ These are proved of the whole command:
 - Reading the layouts and the log, and finding a record's file and its edits. The proofs start from
   what was read. Of that, they show that fields are inside the record and don't overlap, and that
   each edit names a setting of the wrong layout and a record that was found.
+- Refusing an earlier run's results.
 - Where a field's bits lie, given its offset and byte order. The code and the claims share this.
 - That ranges are as narrow as they can be.
 - Writing each record's file, turning the verdicts into the CSV files, the summary and the exit code.

@@ -1,4 +1,5 @@
 // Reads the service manager's files.
+import cli
 import io
 import ./edit_log { Edit, are_edits_of }
 import ./layout
@@ -21,11 +22,18 @@ pub type Inputs {
   // No edit is for a record that won't be looked at.
   claim every name, _ in @edits { @names.has(name) }
 
-pub fn load(real: Path, wrong: Path, log: Path, records: Path) -> Inputs fails Unusable {
+pub fn load(real: Path, wrong: Path, log: Path, records: cli.File) -> Inputs fails Unusable {
   {
     layouts = Layouts(parse_file(real, layout.parse), parse_file(wrong, layout.parse))
     edits = parse_file(log, text => edit_log.parse(text, layouts.wrong))
-    folder = io.Folder.open_to_read(records)
+    folder = io.Folder.open_to_read(records.path())
+    if is_from_earlier_run(records) {
+      fail Unusable {
+        message: "{records.text()} holds the results of an earlier run, "
+          + "so give the damaged records instead",
+      }
+    }
+
     names = folder.list_names()
 
     // A mistyped name would leave a damaged record looking untouched, so it stops the whole run.
@@ -58,6 +66,17 @@ pub fn Inputs.read_record(self, name: Str) -> List<u8> fails Skipped | Unusable 
 
   if record.size != size { fail wrong_size(size) }
   record
+}
+
+// A repaired record's bytes can look just like a damaged one's, so this goes by the folder's real
+// name and what's beside it. After a link, `..` is the folder above the link's target.
+fn is_from_earlier_run(records: cli.File) -> Bool {
+  above = records.setting().join_path("..")
+  io.real_path(records.path()).ends_with("/records")
+    and io.exists("{above}/fields.csv")
+    and io.exists("{above}/recovered.csv")
+    and io.exists("{above}/remeasure.csv")
+    and io.exists("{above}/skipped.csv")
 }
 
 fn wrong_size(size: Int) -> Skipped {

@@ -53,8 +53,9 @@ claim before repair_record(_, _, apply_missed, _) {
 
 // Files are only written as one new folder, once that's known not to be among the damaged records.
 claim before file_trees.save_tree_with(out, options, _) {
-  not options.replace_target
-    and any inputs.load(_, _, _, records) returned _ { io.is_within(out, records) returned false }
+  not options.replace_target and any inputs.load(_, _, _, records) returned _ {
+    io.is_within(out, records.path()) returned false
+  }
 }
 
 claim never uses files except [
@@ -152,9 +153,9 @@ fn check_destination(out: Path, records: Path) fails Unusable {
 }
 
 fn repair_fleet(options: Options) -> u8 fails Unusable {
-  (records, out) = (options.records.path(), options.out.path())
+  (records, out) = (options.records, options.out.path())
   given = inputs.load(options.real.path(), options.wrong.path(), options.log.path(), records)
-  check_destination(out, records)
+  check_destination(out, records.path())
 
   var report = Report(given.layouts.real)
   file_trees.save_tree_with(out, output_options, (edit tree) => {
