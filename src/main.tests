@@ -168,6 +168,15 @@ test "edits are undone in the record that the log names, and no other" (first: P
   })
 }
 
+test "a record whose name can't be saved is skipped, and the rest are repaired" with scenarios {
+  with_swap([("fleet/one", "AB"), ("fleet/.partial-tree-of-o", "CD")], () => {
+    expect run_command(repair)
+      == CommandResult { exit_code: 1, stdout: "{swap_summary}1 record skipped, in skipped.csv\n" }
+    expect lines_of("out/skipped.csv")[1..] == [".partial-tree-of-o,its name can't be saved"]
+    expect read_file("out/records/one") == "BA"
+  })
+}
+
 test "a mistake in a layout or the log stops the run" with scenarios {
   with_fleet(() => {
     write_file("log.csv", "record,setting\none,gain\nthree,gain\n")
