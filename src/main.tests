@@ -1,9 +1,10 @@
 // These tests run the real main on a simulated machine.
 import csv
 import file_details
+import file_trees
 import server/scenarios {
-  CommandResult, check_all_or_nothing, check_concurrent, read_file, read_file_bytes, run_command,
-  write_file,
+  CommandResult, check_all_or_nothing, check_concurrent, main_host, read_file, read_file_bytes,
+  run_command, write_file,
 }
 
 const sources = "--real real --wrong wrong --log log.csv"
@@ -174,6 +175,48 @@ test "a record whose name can't be saved is skipped, and the rest are repaired" 
       == CommandResult { exit_code: 1, stdout: "{swap_summary}1 record skipped, in skipped.csv\n" }
     expect lines_of("out/skipped.csv")[1..] == [".partial-tree-of-o,its name can't be saved"]
     expect read_file("out/records/one") == "BA"
+  })
+}
+
+// Finds out by saving a tree that has just this file.
+fn can_be_in_a_tree(name: Str) -> Bool {
+  file_trees.save_tree_with("trial", output_options, (edit tree) => {
+    tree.add_file("records/{name}", add => add(""))
+  }) catch _ {
+    return false
+  }
+
+  true
+}
+
+// The names are like those that the library gives to its own unfinished trees and files.
+test "a record is skipped for its name just when no tree can hold it" with scenarios {
+  start = each(".partial-tree-", ".Partial-TREE-", "partial-tree-", ".partial-tree", ".a")
+  middle =
+    each("", "of", "of-", "OF-x", "0", "007", "99999999999999999999", "1a", "-1", "\\", "\u{1}")
+  end = each("", " ", ".0123456789abcdef.saving~")
+  name = "{start}{middle}{end}"
+  with_swap([("fleet/one", "AB"), ("fleet/{name}", "CD")], () => {
+    exit_code = run_command(repair).exit_code
+    expect read_file("out/records/one") == "BA"
+    if can_be_in_a_tree(name) {
+      expect exit_code == 0 and read_file("out/records/{name}") == "CD"
+    } else {
+      expect exit_code == 1
+        and lines_of("out/skipped.csv")[1..] == ["{name},its name can't be saved"]
+      expect lines_of("out/fields.csv")[1..] == ["one,recoverable,recoverable"]
+    }
+  })
+}
+
+// Which names clash is up to the disk, so another --out can take them all.
+test "a name that only the disk refuses is given in the message" with scenarios {
+  with_swap([("fleet/one", "AB"), ("fleet/ONE", "CD")], () => {
+    main_host().edit_disk(disk => { disk.ignores_case = true })
+    expect run_command(repair) == CommandResult {
+      exit_code: 3,
+      stderr: "salvage: can't save out/records/one: it already exists\n",
+    }
   })
 }
 
