@@ -1,7 +1,10 @@
 # Notes
 
 ## Open questions
-None.
+- **Should a record be skipped when it's just the disk of `--out` that refuses its name?** That happens
+  with `one` and `ONE` on a disk that ignores case. For now nothing is saved, the exit code is 3 and the
+  message names the record. Another `--out` can take them all, whereas after a skip, records/one would
+  open the other scanner's record.
 
 ## Rules that must always hold
 1. A value is called recovered only when every one of its bits is determined, and then it's the value
@@ -35,6 +38,8 @@ None.
   One that was copied from a real field is shown in that field's type, even if the setting's is narrower.
 - undeclared.csv and unmatched.csv have no rows for a skipped record. `--apply-missed` doesn't change
   them, and they don't change the exit code.
+- The names that can't be saved are `.partial-tree-` followed by digits, or by `of-` and anything, in
+  capitals or not. A record that's also skipped for another reason is listed with that one.
 - The whole run is refused for overlapping fields, an unknown column, setting or record in the log, a
   logged value that doesn't fit its setting, a copy between different types, a file that can't be read,
   or `--out` inside the records' folder.

@@ -65,7 +65,7 @@ the utility left them. A missing row, or a record that's already repaired, can't
 | fields.csv | `untouched`, `recoverable` or `lost`, for each field of each record |
 | recovered.csv | each recovered value, what the field held, and whether the value was written |
 | remeasure.csv | each value to measure again, and why. A number has the range of its original value, and of the edited value if there was one |
-| skipped.csv | each record that has the wrong size, isn't a file or contradicts the log. It gets no repaired copy |
+| skipped.csv | each record that has the wrong size, isn't a file, contradicts the log or has a name that can't be saved. It gets no repaired copy |
 
 The results get the usual permissions of new files, even if the records were private. CSV cells are
 exact and aren't escaped for a spreadsheet, which may round a number of over 15 digits, or run a name
@@ -95,8 +95,8 @@ verdicts that it gives the report. src/past.stet and src/promises.stet define th
   another number, there's an edited range too, which includes that number.
 - Nobody is sent to measure a value that could have been recovered. Either another past gives it a
   different right value, or no bits of the real field can stand for it, or it has no right value.
-- A record that could be read is skipped if it has no past, which is when it contradicts the log, and
-  only then.
+- A record that could be read is skipped if it has no past, which is when it contradicts the log, or
+  if its name can't be saved, and only then. Which names those are is only tested.
 
 These are proved of the whole command:
 - Missed edits are applied only if `--apply-missed` was given.

@@ -83,9 +83,10 @@ fn repair_record(given: Inputs, name: Str, apply_missed: Bool, edit report: Repo
       }
   }
 
-  // A record that could be read is skipped if it contradicts the log, and only then.
+  // A record that could be read is skipped if it contradicts the log or its name can't be saved,
+  // and only then.
   claim every Inputs.read_record(_, _) returned damaged {
-    if any past: Past { past.explains(damaged, given.edits_of(name)) } {
+    if can_be_saved(name) and any past: Past { past.explains(damaged, given.edits_of(name)) } {
       succeeds
     } else {
       fails Skipped
@@ -115,12 +116,24 @@ fn repair_record(given: Inputs, name: Str, apply_missed: Bool, edit report: Repo
     fail Skipped { reason: e.text() }
   }
 
+  if not can_be_saved(name) { fail Skipped { reason: "its name can't be saved" } }
   if apply_missed { triage.apply_missed(edit verdicts) }
   report.add(name, damaged, verdicts)
   triage.repair(given.layouts.real, damaged, verdicts)
 }
 
+// A TreeWriter refuses the names of unfinished trees, and then saves nothing at all.
+// `file_trees.is_unfinished` would also rule out those of unfinished files, which it does save.
+fn can_be_saved(name: Str) -> Bool {
+  lower = name.lower_ascii()
+  rest = lower.strip_prefix(".partial-tree-") else return true
+  is_number = not rest.is_empty() and rest.bytes.all(byte => byte.is_digit())
+  not is_number and not rest.starts_with("of-")
+}
+
 fn save_record(edit tree: TreeWriter, name: Str, repaired: [u8]) {
+  proved require can_be_saved(name)
+
   tree.add_file("records/{name}", add => add(repaired))
 }
 
@@ -161,7 +174,9 @@ fn repair_fleet(options: Options) -> u8 fails Unusable {
   file_trees.save_tree_with(out, output_options, (edit tree) => {
     write_results(given, options.apply_missed, edit report, edit tree)
   }) catch error.Error(e) {
-    return report_error(not_saved, "can't save {out.text()}: {e}")
+    is_about_record = given.names.any(name => e.subject == "records/{name}")
+    record = if is_about_record { "/{e.subject}" } else { "" }
+    return report_error(not_saved, "can't save {out.text()}{record}: {e}")
   }
 
   for line in report.summary().lines() { Console.print(line) }
