@@ -39,7 +39,8 @@ name in both layouts are the same setting, in the same units.
 
 A number is unsigned (`u`) or two's complement (`i`): `u8`, `i8`, or 2 to 8 bytes with a byte order,
 from `u16le` to `i64be`. Declare anything else, such as a float, as `bytes`, which get no range.
-Only declared fields are checked and repaired, so declare reserved bytes too if they matter.
+Only declared fields are repaired. Other bits that a stray write reached stay as they were found, and
+their bytes are listed in undeclared.csv. To have them repaired, declare them as a field.
 Checksums aren't recalculated.
 
 **The log** is CSV with a header, and a row for each edit, oldest first. Only the first two columns
@@ -65,6 +66,7 @@ the utility left them. A missing row, or a record that's already repaired, can't
 | fields.csv | `untouched`, `recoverable` or `lost`, for each field of each record |
 | recovered.csv | each recovered value, what the field held, and whether the value was written |
 | remeasure.csv | each value to measure again, and why. A number has the range of its original value, and of the edited value if there was one |
+| undeclared.csv | each run of bytes in which a stray write reached a bit that no real field declares, as decimal offsets |
 | skipped.csv | each record that has the wrong size, isn't a file, contradicts the log or has a name that can't be saved. It gets no repaired copy |
 
 The results get the usual permissions of new files, even if the records were private. CSV cells are

@@ -5,7 +5,7 @@
 // The record is one byte, of which bits 2 to 7 are used. The wrong layout also has bits 8 and 9.
 import ./edit_log
 import ./layout
-import ./triage { Layouts, Remedy, Verdict }
+import ./triage { Layouts, Remedy, Run, Verdict }
 import ./value { Range }
 
 type Name = a | b | c | d
@@ -164,12 +164,13 @@ test "the verdicts are exactly what every possible history agrees on" (
 
   edits = edit_log.parse(log_text(steps, evidence), layouts.wrong).get("r") else []
   damaged = [u8(evidence.record)]
-  verdicts = triage.triage(layouts, damaged, edits) catch _ {
+  findings = triage.triage(layouts, damaged, edits) catch _ {
     expect histories.is_empty()
     return
   }
 
   expect not histories.is_empty()
+  verdicts = findings.verdicts
   repaired = Int(triage.repair(layouts.real, damaged, verdicts)[0])
   var damaged_bits = 0
   for index, slot in real {
@@ -184,4 +185,9 @@ test "the verdicts are exactly what every possible history agrees on" (
   }
 
   expect (repaired ^ evidence.record) & ~damaged_bits == 0
+
+  // A write that reaches a bit outside the real fields can only be stray.
+  gaps = 0xff & ~real.sum(slot => slot.mask())
+  is_hit = steps.any(step => step.target.mask() & gaps != 0)
+  expect findings.undeclared == if is_hit { [Run { first: 0, last: 0 }] } else { [] }
 }

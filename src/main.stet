@@ -75,10 +75,17 @@ fn repair_record(given: Inputs, name: Str, apply_missed: Bool, edit report: Repo
   // Whatever really happened, no wrong value is left in the record unless the report is told.
   claim if succeeds {
     last Inputs.read_record(_, name) returned damaged
-      and last Report.add(_, name, damaged, verdicts) returned _
+      and last Report.add(_, name, damaged, findings) returned _
       and every past: Past {
         if past.explains(damaged, given.edits_of(name)) {
-          is_right_or_listed(past, given.layouts, damaged, given.edits_of(name), verdicts, result)
+          is_right_or_listed(
+            past,
+            given.layouts,
+            damaged,
+            given.edits_of(name),
+            findings.verdicts,
+            result,
+          )
         }
       }
   }
@@ -95,20 +102,20 @@ fn repair_record(given: Inputs, name: Str, apply_missed: Bool, edit report: Repo
 
   // The report calls a field damaged if a stray write reached it. Only --apply-missed adds others,
   // and it leaves no edit as missed.
-  claim before Report.add(_, _, _, verdicts) {
+  claim before Report.add(_, _, _, findings) {
     every index, field in given.layouts.real.fields {
       if is_reached(given.layouts, given.edits_of(name), field) {
-        verdicts[index] is :damaged(_)
+        findings.verdicts[index] is :damaged(_)
       } else if apply_missed {
-        verdicts[index] is not :missed(_)
+        findings.verdicts[index] is not :missed(_)
       } else {
-        verdicts[index] is not :damaged(_)
+        findings.verdicts[index] is not :damaged(_)
       }
     }
   }
 
   damaged = given.read_record(name)
-  var verdicts = triage.triage(
+  var findings = triage.triage(
     given.layouts,
     damaged,
     given.edits_of(name),
@@ -117,9 +124,9 @@ fn repair_record(given: Inputs, name: Str, apply_missed: Bool, edit report: Repo
   }
 
   if not can_be_saved(name) { fail Skipped { reason: "its name can't be saved" } }
-  if apply_missed { triage.apply_missed(edit verdicts) }
-  report.add(name, damaged, verdicts)
-  triage.repair(given.layouts.real, damaged, verdicts)
+  if apply_missed { triage.apply_missed(edit findings.verdicts) }
+  report.add(name, damaged, findings)
+  triage.repair(given.layouts.real, damaged, findings.verdicts)
 }
 
 // A TreeWriter refuses the names of unfinished trees, and then saves nothing at all.

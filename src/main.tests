@@ -86,6 +86,7 @@ test "a fleet is repaired, and the damaged records are kept" with scenarios {
     expect lines_of("out/recovered.csv")[1..]
       == ["one,gain,7,9,yes", "one,lamp,265,7,yes", "two,gain,3,4,no"]
     expect lines_of("out/remeasure.csv")[1..] == ["two,lamp,overwritten,256,511,,"]
+    expect lines_of("out/undeclared.csv") == ["record,first_byte,last_byte"]
     expect lines_of("out/skipped.csv") == ["record,reason"]
   })
 }
@@ -100,6 +101,29 @@ test "--apply-missed completes an edit that missed its field" with scenarios {
     expect lines_of("out/fields.csv")[2] == "two,recoverable,lost"
     expect lines_of("out/recovered.csv")[3] == "two,gain,3,4,yes"
   })
+}
+
+test "undeclared bytes that were hit are listed, and left as they were found" with scenarios {
+  with_files(
+    "size 6\ngain 0 u16le\nflags 3 u8 bits 0-3\n",
+    "size 7\ngain 2 u16le\nflags 5 u16le\n",
+    "record,setting,old,new\none,gain,,\none,flags,,70\n",
+    [("fleet/one", "ABCDEF")],
+    () => {
+      expect run_command(repair) == CommandResult {
+        stdout: """
+          1 record: 1 field untouched, 0 recoverable, 1 lost
+          1 value to measure again, in remeasure.csv
+          1 missed edit recovered but not written, in recovered.csv (see --apply-missed)
+          3 undeclared bytes hit, in undeclared.csv
+
+          """,
+      }
+
+      expect lines_of("out/undeclared.csv")[1..] == ["one,2,3", "one,5,5"]
+      expect read_file("out/records/one") == "ABCDEF"
+    },
+  )
 }
 
 test "a record that can't be trusted is skipped, and the rest are repaired" with scenarios {

@@ -1,7 +1,7 @@
 // The CSV files and the summary that the service manager reads.
 import csv
 import ./layout { Field, Layout }
-import ./triage { Loss, Verdict }
+import ./triage { Findings, Loss, Run, Verdict }
 import ./value { Range }
 
 pub type Report {
@@ -9,6 +9,7 @@ pub type Report {
   fields: csv.Writer,
   recovered: csv.Writer,
   remeasure: csv.Writer,
+  undeclared: csv.Writer,
   skipped: csv.Writer,
   counts: Counts = Counts {},
 }
@@ -20,6 +21,7 @@ data Counts {
   lost: Int = 0,
   missed: Int = 0,
   remeasure: Int = 0,
+  undeclared_bytes: Int = 0,
   skipped: Int = 0,
 }
 
@@ -31,16 +33,17 @@ pub fn Report.new(real: read Layout) -> Report {
     remeasure: sheet([
       "record", "field", "reason", "original_low", "original_high", "edited_low", "edited_high",
     ]),
+    undeclared: sheet(["record", "first_byte", "last_byte"]),
     skipped: sheet(["record", "reason"]),
   }
 }
 
-pub fn Report.add(edit self, record: Str, damaged: [u8], verdicts: [Verdict]) {
-  require verdicts.size == @real.fields.size
+pub fn Report.add(edit self, record: Str, damaged: [u8], findings: Findings) {
+  require findings.verdicts.size == @real.fields.size
 
   @counts.records += 1
   @fields.write_cell(record)
-  for index, verdict in verdicts {
+  for index, verdict in findings.verdicts {
     @add_status(verdict)
     field = @real.fields[index]
     match verdict {
@@ -55,6 +58,7 @@ pub fn Report.add(edit self, record: Str, damaged: [u8], verdicts: [Verdict]) {
   }
 
   @fields.end_row()
+  for run in findings.undeclared { @add_undeclared(record, run) }
 }
 
 // Notes a record for which no repaired copy is written.
@@ -71,6 +75,7 @@ pub fn Report.take_files(edit self) -> List<(Text, Text)> {
     ("fields.csv", @fields.take_text()),
     ("recovered.csv", @recovered.take_text()),
     ("remeasure.csv", @remeasure.take_text()),
+    ("undeclared.csv", @undeclared.take_text()),
     ("skipped.csv", @skipped.take_text()),
   ]
 }
@@ -84,6 +89,11 @@ pub fn Report.summary(self) -> Text {
   if counts.missed > 0 {
     text.add("{counts.missed.with_noun("missed edit", "missed edits")} recovered but not written, ")
     text.add("in recovered.csv (see --apply-missed)\n")
+  }
+
+  if counts.undeclared_bytes > 0 {
+    text.add("{counts.undeclared_bytes.with_noun("undeclared byte", "undeclared bytes")} hit, ")
+    text.add("in undeclared.csv\n")
   }
 
   if counts.skipped > 0 {
@@ -135,6 +145,11 @@ fn Report.add_loss(edit self, record: Str, field: Field, loss: Loss) {
     edited_low,
     edited_high,
   ])
+}
+
+fn Report.add_undeclared(edit self, record: Str, run: Run) {
+  @counts.undeclared_bytes += run.last - run.first + 1
+  @undeclared.write_row([record, "{run.first}", "{run.last}"])
 }
 
 fn ends_of(range: Range?) -> (Text, Text) {

@@ -1,14 +1,12 @@
 import ./layout
 
 test "each verdict goes in the files that it belongs in" {
-  real = layout.parse("size 5\na 0 u8\nb 1 i8\nc 2 bytes 1\nd 3 u8\ne 4 i8")
+  real = layout.parse("size 2000\na 0 u8\nb 1 i8\nc 2 bytes 1\nd 3 u8\ne 4 i8")
   ones = List.filled(8, true)
   range = Range { low: -8, high: 7 }
   var report = Report(real)
-  report.add(
-    "one",
-    [1, 2, 3, 4, 5],
-    [
+  report.add("one", List.filled_by(2000, offset => u8.wrap(offset + 1)), Findings {
+    verdicts: [
       :untouched,
       :damaged(:recovered(ones)),
       :damaged(:measure(Loss { reason: :overwritten, original: none, edited: none })),
@@ -19,7 +17,8 @@ test "each verdict goes in the files that it belongs in" {
         edited: range,
       })),
     ],
-  )
+    undeclared: [Run { first: 5, last: 5 }, Run { first: 1000, last: 1999 }],
+  })
 
   expect not report.has_skipped()
   report.skip("two", "too short, by far")
@@ -37,6 +36,7 @@ test "each verdict goes in the files that it belongs in" {
 
         """,
     ),
+    ("undeclared.csv", "record,first_byte,last_byte\none,5,5\none,1000,1999\n"),
     ("skipped.csv", "record,reason\ntwo,\"too short, by far\"\n"),
   ]
 
@@ -44,6 +44,7 @@ test "each verdict goes in the files that it belongs in" {
     "1 record: 3 fields untouched, 1 recoverable, 1 lost",
     "2 values to measure again, in remeasure.csv",
     "1 missed edit recovered but not written, in recovered.csv (see --apply-missed)",
+    "1,001 undeclared bytes hit, in undeclared.csv",
     "1 record skipped, in skipped.csv",
   ]
 }

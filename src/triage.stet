@@ -2,13 +2,13 @@
 //
 // A field's right value is the one that it would hold if the utility had used the real layout: the
 // value last put in the setting of the same name, or else its original value.
-part promises, proofs/untouched
+part promises, undeclared, proofs/untouched
 
 import ./edit_log { Edit, are_edits_of }
 import ./layout { Field, Layout }
 import ./past { Past }
 import ./replay { Replay }
-import ./span { Span, are_apart, get_bit, have_same_places }
+import ./span { Span, are_apart, get_bit, have_same_places, set_bit }
 import ./value { Format, Kind, Range, fits, includes, is_same_value, matches }
 
 pub type Layouts {
@@ -50,11 +50,15 @@ pub table Reason    | message: Str {
   no_such_source    | "copied from a setting that this model lacks"
 }
 
-// Returns a verdict for each field of the real layout, in order.
-pub fn triage(layouts: Layouts, damaged: [u8], edits: [Edit]) -> List<Verdict> {
+pub data Findings {
+  verdicts: List<Verdict>,  // one for each field of the real layout, in order
+  undeclared: List<Run>,
+}
+
+pub fn triage(layouts: Layouts, damaged: [u8], edits: [Edit]) -> Findings {
   require damaged.size == layouts.real.size
   proved require are_edits_of(edits, layouts.wrong)
-  claim if succeeds { result.size == layouts.real.fields.size }
+  claim if succeeds { result.verdicts.size == layouts.real.fields.size }
 
   // A record is refused just when it contradicts the log. So one that gets verdicts has a past.
   claim succeeds == any past: Past { past.explains(damaged, edits) }
@@ -63,7 +67,7 @@ pub fn triage(layouts: Layouts, damaged: [u8], edits: [Edit]) -> List<Verdict> {
   claim every past: Past {
     if past.explains(damaged, edits) {
       succeeds and every index, field in layouts.real.fields {
-        if result[index] is :damaged(remedy) | :missed(remedy) {
+        if result.verdicts[index] is :damaged(remedy) | :missed(remedy) {
           is_sound(remedy, past, field, right_value(past, layouts, edits, field))
         }
       }
@@ -74,7 +78,7 @@ pub fn triage(layouts: Layouts, damaged: [u8], edits: [Edit]) -> List<Verdict> {
   claim every past: Past {
     if past.explains(damaged, edits) {
       succeeds and every index, field in layouts.real.fields {
-        if result[index] is :untouched {
+        if result.verdicts[index] is :untouched {
           holds(damaged, field, right_value(past, layouts, edits, field))
         }
       }
@@ -85,7 +89,7 @@ pub fn triage(layouts: Layouts, damaged: [u8], edits: [Edit]) -> List<Verdict> {
   claim every past: Past {
     if past.explains(damaged, edits) {
       succeeds and every index, field in layouts.real.fields {
-        if result[index] is :damaged(:measure(loss)) | :missed(:measure(loss)) {
+        if result.verdicts[index] is :damaged(:measure(loss)) | :missed(:measure(loss)) {
           must_be_measured(loss.reason, past, layouts, damaged, edits, field)
         }
       }
@@ -95,21 +99,21 @@ pub fn triage(layouts: Layouts, damaged: [u8], edits: [Edit]) -> List<Verdict> {
   // A field is damaged if a stray write reached it, and only then.
   claim if succeeds {
     every index, field in layouts.real.fields {
-      (result[index] is :damaged(_)) == is_reached(layouts, edits, field)
+      (result.verdicts[index] is :damaged(_)) == is_reached(layouts, edits, field)
     }
   }
 
   // An edit can only miss the field that it was meant for.
   claim if succeeds {
     every index, field in layouts.real.fields {
-      if result[index] is :missed(_) { is_edited(layouts, edits, field) }
+      if result.verdicts[index] is :missed(_) { is_edited(layouts, edits, field) }
     }
   }
 
   // An edit isn't listed as missed if its field holds the value anyway.
   claim if succeeds {
     every index, field in layouts.real.fields {
-      if result[index] is :missed(:recovered(bits)) { field.span.read(damaged) != bits }
+      if result.verdicts[index] is :missed(:recovered(bits)) { field.span.read(damaged) != bits }
     }
   }
 
@@ -117,7 +121,7 @@ pub fn triage(layouts: Layouts, damaged: [u8], edits: [Edit]) -> List<Verdict> {
   proof replay.has_a_past(history)
   intents = intents_of(layouts, edits)
   strays = stray_spans(layouts, edits)
-  List.filled_by(layouts.real.fields.size, index => {
+  verdicts: List<Verdict> = List.filled_by(layouts.real.fields.size, index => {
     field = layouts.real.fields[index]
     intent = edited_intent(intents, layouts.settings[index])
     prove every past: Past {
@@ -141,6 +145,9 @@ pub fn triage(layouts: Layouts, damaged: [u8], edits: [Edit]) -> List<Verdict> {
     is_right = remedy is :recovered(bits) and bits == field.span.read(damaged)
     if is_right { :untouched } else { :missed(remedy) }
   })
+
+  undeclared = undeclared_runs(layouts.real, strays, verdicts)
+  Findings { verdicts, undeclared }
 }
 
 // Counts a field that an edit missed as damaged, so that `repair` completes the edit.

@@ -11,7 +11,7 @@ fn Case.outcome(self) -> Outcome {
 
   rows = @log.words().map(row => "r,{row}\n").join("")
   log = edit_log.parse("record,setting,old,new,copied_from\n{rows}", layouts.wrong)
-  verdicts = triage(layouts, @damaged, log.get("r") else [])
+  verdicts = triage(layouts, @damaged, log.get("r") else []).verdicts
   Outcome {
     verdicts: List.filled_by(verdicts.size, i => describe(verdicts[i], layouts.real.fields[i])),
     repaired: repair(layouts.real, @damaged, verdicts),

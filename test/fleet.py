@@ -13,6 +13,7 @@ import sys
 import time
 from collections import Counter, namedtuple
 from functools import cache
+from itertools import groupby
 from pathlib import Path
 
 OVERHANG = 16  # The wrong layout has this many more bytes than the records do.
@@ -224,6 +225,13 @@ def stray_bits(real, edits):
     return mask
 
 
+def undeclared_rows(name, size, real, edits):
+    declared = sum(field.mask() for field in real.values())
+    hits = (stray_bits(real, edits) & ~declared).to_bytes(size + OVERHANG, "little")
+    runs = [list(run) for is_hit, run in groupby(range(size), lambda at: hits[at] != 0) if is_hit]
+    return [{"record": name, "first_byte": str(run[0]), "last_byte": str(run[-1])} for run in runs]
+
+
 def rows_of(path):
     with open(path, newline="") as file:
         return list(csv.DictReader(file))
@@ -274,6 +282,12 @@ class Fleet:
             repaired = self.check_record(name, apply_missed, statuses, recovered, remeasure, seen)
             assert (out / "records" / name).read_bytes() == repaired, (out, name)
         assert not recovered and not remeasure, "no row is left unchecked"
+
+        undeclared = []
+        for name, (original, edits) in sorted(self.pasts.items()):
+            undeclared += undeclared_rows(name, len(original), self.real, edits)
+        assert rows_of(out / "undeclared.csv") == undeclared, out
+        seen.update("undeclared" for _ in undeclared)
 
     def check_record(self, name, apply_missed, statuses, recovered, remeasure, seen):
         """Checks and removes the record's rows, and returns what its repaired copy should hold."""
@@ -331,7 +345,7 @@ def similar_fleet(number):
 
 STATUSES = ["untouched", "recoverable", "lost"]
 REASONS = [OVERWRITTEN, EDIT_LOST, DOES_NOT_FIT, NO_SUCH_SOURCE]
-RESULTS = STATUSES + REASONS + [f"missed and {status}" for status in STATUSES]
+RESULTS = STATUSES + REASONS + [f"missed and {status}" for status in STATUSES] + ["undeclared"]
 AGREED = [f"agreed and {status}" for status in STATUSES]
 
 count = int(sys.argv[1]) if sys.argv[1:] else 5000
