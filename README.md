@@ -67,6 +67,7 @@ the utility left them. A missing row, or a record that's already repaired, can't
 | recovered.csv | each recovered value, what the field held, and whether the value was written |
 | remeasure.csv | each value to measure again, and why. A number has the range of its original value, and of the edited value if there was one |
 | undeclared.csv | each run of bytes in which a stray write reached a bit that no real field declares, as decimal offsets |
+| unmatched.csv | each edited setting that has no real field of exactly that name, and the value that its last edit would have given it under the real layout. That's empty if there's none, or if any bit of it is undetermined |
 | skipped.csv | each record that has the wrong size, isn't a file, contradicts the log or has a name that can't be saved. It gets no repaired copy |
 
 The results get the usual permissions of new files, even if the records were private. CSV cells are

@@ -5,7 +5,7 @@
 // The record is one byte, of which bits 2 to 7 are used. The wrong layout also has bits 8 and 9.
 import ./edit_log
 import ./layout
-import ./triage { Layouts, Remedy, Run, Verdict }
+import ./triage { Layouts, Remedy, Run, Unmatched, Verdict }
 import ./value { Range }
 
 type Name = a | b | c | d
@@ -143,6 +143,13 @@ fn check_field(slot: Slot, histories: [History], verdict: Verdict, repaired: Int
   }
 }
 
+fn check_unmatched(slot: Slot, histories: [History], row: Unmatched) {
+  rights = range_of(histories.filter_map(history => history.right[Int(slot.name)]))
+  expect row.name == slot.name.name
+  expect row.value.map(known => known.format.show(known.bits))
+    == if rights is some(range) and range.low == range.high { some("{range.low}") } else { none }
+}
+
 // `flip` changes a bit of the damaged record, which the log may or may not be able to explain.
 test "the verdicts are exactly what every possible history agrees on" (
   real_plans: [FieldPlan; 5],
@@ -190,4 +197,11 @@ test "the verdicts are exactly what every possible history agrees on" (
   gaps = 0xff & ~real.sum(slot => slot.mask())
   is_hit = steps.any(step => step.target.mask() & gaps != 0)
   expect findings.undeclared == if is_hit { [Run { first: 0, last: 0 }] } else { [] }
+
+  unmatched = wrong.filter(slot => {
+    steps.any(step => step.target == slot) and real.all(other => other.name != slot.name)
+  })
+
+  expect findings.unmatched.size == unmatched.size
+  for index, slot in unmatched { check_unmatched(slot, histories, findings.unmatched[index]) }
 }

@@ -87,6 +87,7 @@ test "a fleet is repaired, and the damaged records are kept" with scenarios {
       == ["one,gain,7,9,yes", "one,lamp,265,7,yes", "two,gain,3,4,no"]
     expect lines_of("out/remeasure.csv")[1..] == ["two,lamp,overwritten,256,511,,"]
     expect lines_of("out/undeclared.csv") == ["record,first_byte,last_byte"]
+    expect lines_of("out/unmatched.csv") == ["record,setting,value"]
     expect lines_of("out/skipped.csv") == ["record,reason"]
   })
 }
@@ -122,6 +123,76 @@ test "undeclared bytes that were hit are listed, and left as they were found" wi
 
       expect lines_of("out/undeclared.csv")[1..] == ["one,2,3", "one,5,5"]
       expect read_file("out/records/one") == "ABCDEF"
+    },
+  )
+}
+
+test "an edit of a setting that's spelled differently is listed" with scenarios {
+  with_files(
+    "size 2\ngain 0 u8\ndark 1 u8\n",
+    "size 2\nGain 1 u8\n",
+    "record,setting,old,new\none,Gain,66,\n",
+    [("fleet/one", "AZ")],
+    () => {
+      expect run_command("{repair} --apply-missed") == CommandResult {
+        stdout: """
+          1 record: 1 field untouched, 1 recoverable, 0 lost
+          0 values to measure again, in remeasure.csv
+          1 edited setting with no real field, in unmatched.csv
+
+          """,
+      }
+
+      expect lines_of("out/unmatched.csv")[1..] == ["one,Gain,90"]
+    },
+  )
+}
+
+test "unmatched settings are in the wrong layout's order, and skipped records have none"
+    with scenarios {
+  with_files(
+    "size 4\ngain 0 u8\ndark 1 u8\n",
+    "size 4\nlamp 3 u8\ngain 1 u8\nfan 2 u8\ntilt 0 u8\n",
+    """
+      record,setting,old,new,copied_from
+      one,fan,,88,
+      one,fan,,,
+      one,lamp,,,gain
+      one,tilt,,,
+      two,gain,66,,
+      three,fan,,88,
+
+      """,
+    [("fleet/one", "QBYB"), ("fleet/two", "AZCD"), ("fleet/three", "ABCD")],
+    () => {
+      expect run_command(repair) == CommandResult {
+        exit_code: 1,
+        stdout: """
+          2 records: 2 fields untouched, 1 recoverable, 1 lost
+          1 value to measure again, in remeasure.csv
+          1 missed edit recovered but not written, in recovered.csv (see --apply-missed)
+          2 undeclared bytes hit, in undeclared.csv
+          3 edited settings with no real field, in unmatched.csv
+          1 record skipped, in skipped.csv
+
+          """,
+      }
+
+      expect lines_of("out/unmatched.csv")[1..] == ["one,lamp,", "one,fan,89", "one,tilt,81"]
+      expect lines_of("out/undeclared.csv")[1..] == ["one,2,3"]
+    },
+  )
+}
+
+test "a record that's skipped for its name is in neither list" with scenarios {
+  with_files(
+    "size 1",
+    "size 1\nfan 0 u8",
+    "record,setting\n.partial-tree-1,fan\n",
+    [("fleet/.partial-tree-1", "A")],
+    () => {
+      expect run_command(repair).exit_code == 1
+      expect lines_of("out/undeclared.csv").size == 1 and lines_of("out/unmatched.csv").size == 1
     },
   )
 }

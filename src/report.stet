@@ -1,7 +1,7 @@
 // The CSV files and the summary that the service manager reads.
 import csv
 import ./layout { Field, Layout }
-import ./triage { Findings, Loss, Run, Verdict }
+import ./triage { Findings, Loss, Run, Unmatched, Verdict }
 import ./value { Range }
 
 pub type Report {
@@ -10,6 +10,7 @@ pub type Report {
   recovered: csv.Writer,
   remeasure: csv.Writer,
   undeclared: csv.Writer,
+  unmatched: csv.Writer,
   skipped: csv.Writer,
   counts: Counts = Counts {},
 }
@@ -22,6 +23,7 @@ data Counts {
   missed: Int = 0,
   remeasure: Int = 0,
   undeclared_bytes: Int = 0,
+  unmatched: Int = 0,
   skipped: Int = 0,
 }
 
@@ -34,6 +36,7 @@ pub fn Report.new(real: read Layout) -> Report {
       "record", "field", "reason", "original_low", "original_high", "edited_low", "edited_high",
     ]),
     undeclared: sheet(["record", "first_byte", "last_byte"]),
+    unmatched: sheet(["record", "setting", "value"]),
     skipped: sheet(["record", "reason"]),
   }
 }
@@ -59,6 +62,7 @@ pub fn Report.add(edit self, record: Str, damaged: [u8], findings: Findings) {
 
   @fields.end_row()
   for run in findings.undeclared { @add_undeclared(record, run) }
+  for setting in findings.unmatched { @add_unmatched(record, setting) }
 }
 
 // Notes a record for which no repaired copy is written.
@@ -76,6 +80,7 @@ pub fn Report.take_files(edit self) -> List<(Text, Text)> {
     ("recovered.csv", @recovered.take_text()),
     ("remeasure.csv", @remeasure.take_text()),
     ("undeclared.csv", @undeclared.take_text()),
+    ("unmatched.csv", @unmatched.take_text()),
     ("skipped.csv", @skipped.take_text()),
   ]
 }
@@ -94,6 +99,11 @@ pub fn Report.summary(self) -> Text {
   if counts.undeclared_bytes > 0 {
     text.add("{counts.undeclared_bytes.with_noun("undeclared byte", "undeclared bytes")} hit, ")
     text.add("in undeclared.csv\n")
+  }
+
+  if counts.unmatched > 0 {
+    text.add("{counts.unmatched.with_noun("edited setting", "edited settings")} ")
+    text.add("with no real field, in unmatched.csv\n")
   }
 
   if counts.skipped > 0 {
@@ -150,6 +160,12 @@ fn Report.add_loss(edit self, record: Str, field: Field, loss: Loss) {
 fn Report.add_undeclared(edit self, record: Str, run: Run) {
   @counts.undeclared_bytes += run.last - run.first + 1
   @undeclared.write_row([record, "{run.first}", "{run.last}"])
+}
+
+fn Report.add_unmatched(edit self, record: Str, setting: Unmatched) {
+  @counts.unmatched += 1
+  shown = if setting.value is some(known) { known.format.show(known.bits) } else { "" }
+  @unmatched.write_row([record, setting.name, shown])
 }
 
 fn ends_of(range: Range?) -> (Text, Text) {

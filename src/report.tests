@@ -1,4 +1,5 @@
 import ./layout
+import ./triage { Known }
 
 test "each verdict goes in the files that it belongs in" {
   real = layout.parse("size 2000\na 0 u8\nb 1 i8\nc 2 bytes 1\nd 3 u8\ne 4 i8")
@@ -18,6 +19,10 @@ test "each verdict goes in the files that it belongs in" {
       })),
     ],
     undeclared: [Run { first: 5, last: 5 }, Run { first: 1000, last: 1999 }],
+    unmatched: [
+      Unmatched { name: "x", value: Known { format: real.fields[2].format, bits: ones } },
+      Unmatched { name: "y", value: none },
+    ],
   })
 
   expect not report.has_skipped()
@@ -37,6 +42,7 @@ test "each verdict goes in the files that it belongs in" {
         """,
     ),
     ("undeclared.csv", "record,first_byte,last_byte\none,5,5\none,1000,1999\n"),
+    ("unmatched.csv", "record,setting,value\none,x,0xff\none,y,\n"),
     ("skipped.csv", "record,reason\ntwo,\"too short, by far\"\n"),
   ]
 
@@ -45,6 +51,7 @@ test "each verdict goes in the files that it belongs in" {
     "2 values to measure again, in remeasure.csv",
     "1 missed edit recovered but not written, in recovered.csv (see --apply-missed)",
     "1,001 undeclared bytes hit, in undeclared.csv",
+    "2 edited settings with no real field, in unmatched.csv",
     "1 record skipped, in skipped.csv",
   ]
 }

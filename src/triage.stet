@@ -2,7 +2,7 @@
 //
 // A field's right value is the one that it would hold if the utility had used the real layout: the
 // value last put in the setting of the same name, or else its original value.
-part promises, undeclared, proofs/untouched
+part promises, undeclared, unmatched, proofs/untouched
 
 import ./edit_log { Edit, are_edits_of }
 import ./layout { Field, Layout }
@@ -53,6 +53,7 @@ pub table Reason    | message: Str {
 pub data Findings {
   verdicts: List<Verdict>,  // one for each field of the real layout, in order
   undeclared: List<Run>,
+  unmatched: List<Unmatched>,
 }
 
 pub fn triage(layouts: Layouts, damaged: [u8], edits: [Edit]) -> Findings {
@@ -147,7 +148,8 @@ pub fn triage(layouts: Layouts, damaged: [u8], edits: [Edit]) -> Findings {
   })
 
   undeclared = undeclared_runs(layouts.real, strays, verdicts)
-  Findings { verdicts, undeclared }
+  unmatched = unmatched_settings(layouts, history, edits, intents)
+  Findings { verdicts, undeclared, unmatched }
 }
 
 // Counts a field that an edit missed as damaged, so that `repair` completes the edit.

@@ -60,8 +60,9 @@ class Field(namedtuple("Field", "name offset size order kind low width")):
         return isinstance(value, int) and self.value_of(value) == value
 
     def neighbors(self, value):
-        """Yields all the bytes that differ from these in a single bit."""
-        return (self.value_of(int(value, 16) ^ 1 << bit) for bit in range(self.width))
+        """Yields all the values that differ from this one in a single bit."""
+        bits = int(value, 16) if self.kind == "bytes" else value
+        return (self.value_of(bits ^ 1 << bit) for bit in range(self.width))
 
     def line(self):
         if self.kind == "bytes":
@@ -207,6 +208,17 @@ def check_loss(row, field, right, real, original, edits, evidence):
             assert other_originals if origin == own else other_edits, row
 
 
+def check_unmatched(row, real, original, edits):
+    """Checks that a value is given just when no other would have left the same record and log."""
+    origin = origin_of(row["setting"], real, edits)
+    right, evidence = right_values(real, original, edits)[row["setting"]], damage(original, edits)
+    is_determined = origin and all(
+        damage_if(origin, other, original, edits) != evidence
+        for other in origin.field.neighbors(right)
+    )
+    assert row["value"] == (str(right) if is_determined else ""), row
+
+
 def agrees(real, setting):
     field = real.get(setting.name)
     return field is not None and (field.kind, field.places()) == (setting.kind, setting.places())
@@ -283,11 +295,19 @@ class Fleet:
             assert (out / "records" / name).read_bytes() == repaired, (out, name)
         assert not recovered and not remeasure, "no row is left unchecked"
 
-        undeclared = []
+        undeclared, unmatched = [], []
         for name, (original, edits) in sorted(self.pasts.items()):
             undeclared += undeclared_rows(name, len(original), self.real, edits)
+            lacking = {edit.target.name for edit in edits} - set(self.real)
+            unmatched += [(name, setting) for setting in self.wrong if setting in lacking]
         assert rows_of(out / "undeclared.csv") == undeclared, out
         seen.update("undeclared" for _ in undeclared)
+        rows = rows_of(out / "unmatched.csv")
+        assert [(row["record"], row["setting"]) for row in rows] == unmatched, out
+        for row in rows:
+            seen["unmatched with a value" if row["value"] else "unmatched with none"] += 1
+            if not apply_missed:  # With it, check_fleets expects the same rows.
+                check_unmatched(row, self.real, *self.pasts[row["record"]])
 
     def check_record(self, name, apply_missed, statuses, recovered, remeasure, seen):
         """Checks and removes the record's rows, and returns what its repaired copy should hold."""
@@ -332,8 +352,9 @@ def check_fleets(fleets, expected):
     for fleet in fleets:
         fleet.check(False, seen)
         fleet.check(True, seen)
-        lists = [(fleet.folder / out / "remeasure.csv").read_text() for out in ("out", "applied")]
-        assert lists[0] == lists[1], f"--apply-missed changed what to measure in {fleet.folder}"
+        for name in "remeasure.csv", "unmatched.csv":
+            lists = [(fleet.folder / out / name).read_text() for out in ("out", "applied")]
+            assert lists[0] == lists[1], f"--apply-missed changed {name} in {fleet.folder}"
     print(dict(seen))
     assert set(expected) <= set(seen) <= set(RESULTS + AGREED), f"the kinds of result: {seen}"
 
@@ -345,7 +366,8 @@ def similar_fleet(number):
 
 STATUSES = ["untouched", "recoverable", "lost"]
 REASONS = [OVERWRITTEN, EDIT_LOST, DOES_NOT_FIT, NO_SUCH_SOURCE]
-RESULTS = STATUSES + REASONS + [f"missed and {status}" for status in STATUSES] + ["undeclared"]
+LISTED = ["undeclared", "unmatched with a value", "unmatched with none"]
+RESULTS = STATUSES + REASONS + LISTED + [f"missed and {status}" for status in STATUSES]
 AGREED = [f"agreed and {status}" for status in STATUSES]
 
 count = int(sys.argv[1]) if sys.argv[1:] else 5000
