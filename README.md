@@ -84,7 +84,7 @@ that's written is traced, so one edit of a 1 MB `bytes` field takes 3 seconds an
 ## What's proved
 A *past* is an original record and the entered values that lead to the damaged record and the log.
 These hold for every past, of the record that `repair_record` in src/main.stet returns and of the
-verdicts that it gives the report. src/past.stet and src/promises.stet define the terms.
+findings that it gives the report. src/past.stet and src/promises.stet define the terms.
 - A recovered value is the *right* one, which the field would hold if the utility had used the real
   layout. So a value that could have been either of two is never called recovered.
 - Every field of a repaired record holds its right value, unless it's listed as one to measure again
@@ -98,6 +98,11 @@ verdicts that it gives the report. src/past.stet and src/promises.stet define th
   another number, there's an edited range too, which includes that number.
 - Nobody is sent to measure a value that could have been recovered. Either another past gives it a
   different right value, or no bits of the real field can stand for it, or it has no right value.
+- Every bit of the record that a stray write reached is in a field called recoverable or lost, or in a
+  byte that's listed as undeclared. Only bytes that were hit are listed, in longest runs, lowest first.
+- A setting is listed as unmatched if it was edited and has no real field, and only then. A value that's
+  given for it is the right one. If none is given, it has no right value, or another past gives it a
+  different one.
 - A record that could be read is skipped if it has no past, which is when it contradicts the log, or
   if its name can't be saved, and only then. Which names those are is only tested.
 
@@ -115,11 +120,12 @@ These are proved of the whole command:
 - Refusing an earlier run's results.
 - Where a field's bits lie, given its offset and byte order. The code and the claims share this.
 - That ranges are as narrow as they can be.
-- Writing each record's file, turning the verdicts into the CSV files, the summary and the exit code.
+- That each unmatched setting is listed once, in the wrong layout's order.
+- Writing each record's file, turning the findings into the CSV files, the summary and the exit code.
 - That the results are whole or absent after a kill, a power loss, a disk error or a second run at
   the same time, in simulation.
 
-src/every_history.tests compares the verdicts on generated one-byte records with all of their
+src/every_history.tests compares the findings on generated one-byte records with all of their
 possible histories. test/fleet.py damages fleets with wide fields, under layouts that are unrelated
 or nearly agree, and checks the built program's files with and without `--apply-missed`. Where a
 value is lost, it shows a second history with the same record and log, and one for each end of a

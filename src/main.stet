@@ -7,7 +7,10 @@ import ./inputs { Inputs, Skipped, Unusable }
 import ./past { Past }
 import ./replay { Contradiction }
 import ./report { Report }
-import ./triage { is_reached, is_right_or_listed, spares_the_rest }
+import ./triage {
+  is_reached, is_right_or_listed, is_right_or_unknowable, lists_hit_bytes, lists_unmatched,
+  mentions_all_damage, spares_the_rest,
+}
 
 // Works out which settings survived after records were edited with the wrong layout, and repairs
 // what it can.
@@ -110,6 +113,25 @@ fn repair_record(given: Inputs, name: Str, apply_missed: Bool, edit report: Repo
         findings.verdicts[index] is not :missed(_)
       } else {
         findings.verdicts[index] is not :damaged(_)
+      }
+    }
+  }
+
+  // The report is told of every bit that a stray write reached, and of just the bytes that were
+  // hit.
+  claim before Report.add(_, _, _, findings) {
+    mentions_all_damage(given.layouts, given.edits_of(name), findings)
+      and lists_hit_bytes(given.layouts, given.edits_of(name), findings.undeclared)
+  }
+
+  // It's told of each edited setting with no real field, and of its value just when that's
+  // determined.
+  claim before Report.add(_, _, damaged, findings) {
+    lists_unmatched(given.layouts, given.edits_of(name), findings.unmatched) and every past: Past {
+      if past.explains(damaged, given.edits_of(name)) {
+        every row in findings.unmatched {
+          is_right_or_unknowable(row, past, given.layouts, damaged, given.edits_of(name))
+        }
       }
     }
   }

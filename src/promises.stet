@@ -129,9 +129,85 @@ pub spec fn is_reached(layouts: Layouts, edits: [Edit], field: Field) -> Bool {
   }
 }
 
+spec fn is_reached_at(layouts: Layouts, edits: [Edit], place: Size) -> Bool {
+  any step in 0..edits.size {
+    is_stray(layouts, edits, step) and edits[step].target.span.covers(place)
+  }
+}
+
+spec fn is_in_a_run(runs: [Run], byte: Int) -> Bool {
+  any run in runs { run.first <= byte <= run.last }
+}
+
+// Whether the runs are lowest first, and no two could be joined.
+spec fn are_longest(runs: [Run]) -> Bool {
+  every i in 1..runs.size { runs[i - 1].last + 1 < runs[i].first }
+}
+
+// Whether the runs hold just those bytes of the record in which a stray write reached a bit that no
+// real field declares.
+pub spec fn lists_hit_bytes(layouts: Layouts, edits: [Edit], runs: [Run]) -> Bool {
+  are_longest(runs) and every byte: Size {
+    is_in_a_run(runs, byte) == any place in 0..8 * Int(layouts.real.size) {
+      place / 8 == byte
+        and is_reached_at(layouts, edits, place)
+        and every field in layouts.real.fields { not field.span.covers(place) }
+    }
+  }
+}
+
+// Whether every bit that a stray write reached is in a damaged field or a listed byte.
+pub spec fn mentions_all_damage(layouts: Layouts, edits: [Edit], findings: Findings) -> Bool {
+  findings.verdicts.size == layouts.real.fields.size
+    and every place in 0..8 * Int(layouts.real.size) {
+      if is_reached_at(layouts, edits, place) {
+        is_in_a_run(findings.undeclared, place / 8) or any index, field in layouts.real.fields {
+          field.span.covers(place) and findings.verdicts[index] is :damaged(_)
+        }
+      }
+    }
+}
+
 // Whether the log has an edit of the setting with a field's name.
 pub spec fn is_edited(layouts: Layouts, edits: [Edit], field: Field) -> Bool {
   any change in edits { layouts.wrong.find(field.name) == change.target.index }
+}
+
+// Whether a setting was edited, and no real field has its name.
+spec fn is_unmatched(layouts: Layouts, edits: [Edit], name: Str) -> Bool {
+  (any change in edits { layouts.wrong.find(name) == change.target.index })
+    and every field in layouts.real.fields { field.name != name }
+}
+
+// Whether there's a row for each unmatched setting, and for no other.
+pub spec fn lists_unmatched(layouts: Layouts, edits: [Edit], rows: [Unmatched]) -> Bool {
+  (every row in rows { is_unmatched(layouts, edits, row.name) })
+    and every setting in layouts.wrong.fields {
+      if is_unmatched(layouts, edits, setting.name) {
+        any row in rows { row.name == setting.name }
+      }
+    }
+}
+
+// Whether a row gives its setting's right value. If it gives none, then either there isn't one, or
+// another past has a different one.
+pub spec fn is_right_or_unknowable(
+  row: Unmatched,
+  past: Past,
+  layouts: Layouts,
+  damaged: [u8],
+  edits: [Edit],
+) -> Bool {
+  setting = layouts.wrong.find(row.name) else return false
+  right = right_setting(past, layouts, edits, edits.size, setting)
+  if row.value is some(known) {
+    right == Value { kind: known.format.kind, bits: known.bits }
+  } else {
+    right is none or any other: Past {
+      other.explains(damaged, edits)
+        and differ(right_setting(other, layouts, edits, edits.size, setting), right)
+    }
+  }
 }
 
 // Whether a repair changed nothing but fields that a stray write reached, and with `apply_missed`,

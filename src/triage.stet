@@ -118,6 +118,20 @@ pub fn triage(layouts: Layouts, damaged: [u8], edits: [Edit]) -> Findings {
     }
   }
 
+  claim if succeeds { lists_hit_bytes(layouts, edits, result.undeclared) }
+  claim if succeeds { mentions_all_damage(layouts, edits, result) }
+
+  // Whatever really happened, an unmatched setting's value is right, and is given if it's
+  // determined.
+  claim if succeeds { lists_unmatched(layouts, edits, result.unmatched) }
+  claim every past: Past {
+    if past.explains(damaged, edits) {
+      succeeds and every row in result.unmatched {
+        is_right_or_unknowable(row, past, layouts, damaged, edits)
+      }
+    }
+  }
+
   history = replay.replay(damaged, edits)
   proof replay.has_a_past(history)
   intents = intents_of(layouts, edits)

@@ -14,9 +14,33 @@ fn unmatched_settings(
   edits: [Edit],
   intents: [Intent],
 ) -> List<Unmatched> {
+  proved require are_edits_of(edits, layouts.wrong)
+  require intents.size == layouts.wrong.fields.size
+  claim lists_unmatched(layouts, edits, result)
+  claim every row in result {
+    layouts.wrong.find(row.name) is some(index)
+      and is_known_of(row.value, layouts, history, intents[index])
+  }
+
   var was_edited = List.filled(layouts.wrong.fields.size, false), unmatched = List<Unmatched>()
-  for change in edits { was_edited[change.target.index] = true }
+  for done, change in edits {
+    invariant every index, is_set in was_edited {
+      is_set == any step in 0..done { edits[step].target.index == index }
+    }
+
+    was_edited[change.target.index] = true
+  }
+
   for index, setting in layouts.wrong.fields {
+    invariant every row in unmatched { is_unmatched(layouts, edits, row.name) }
+    invariant every i in 0..index {
+      name = layouts.wrong.fields[i].name
+      if is_unmatched(layouts, edits, name) {
+        any row in unmatched { row.name == name }
+      }
+    }
+
+    prove layouts.wrong.find(setting.name) == index
     if was_edited[index] and layouts.real.find(setting.name) is none {
       unmatched.push(Unmatched {
         name: setting.name,
@@ -28,7 +52,25 @@ fn unmatched_settings(
   unmatched
 }
 
+// Whether this is an intent's value in every past that the replay allows, or none if they differ.
+spec fn is_known_of(found: Known?, layouts: Layouts, history: Replay, intent: Intent) -> Bool {
+  every past: Past {
+    if history.is_true_of(past) {
+      meant = value_of(intent, past, layouts)
+      if found is some(known) {
+        meant == Value { kind: known.format.kind, bits: known.bits }
+      } else {
+        meant is none or any other: Past {
+          history.is_true_of(other) and differ(value_of(intent, other, layouts), meant)
+        }
+      }
+    }
+  }
+}
+
 fn known_value(layouts: Layouts, history: Replay, intent: Intent) -> Known? {
+  claim is_known_of(result, layouts, history, intent)
+
   partial = try intended_value(layouts, history, intent)
   Known { format: partial.format, bits: try value.determined(partial.bits) }
 }
