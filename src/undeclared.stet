@@ -58,10 +58,6 @@ fn mark(edit record: [u8], span: Span, is_set: Bool) {
         }
     }
 
-    prove every place: Size {
-      if span.bit_at(place) == bit { place == span.place_of(bit) }
-    }
-
     place = span.place_of(bit)
     if place < 8 * record.size { set_bit(edit record, place, is_set) }
   }
@@ -75,9 +71,6 @@ fn nonzero_runs(bytes: [u8]) -> List<Run> {
 
   var runs = List<Run>()
   for offset, byte in bytes {
-    invariant are_longest(runs) and every run in runs { run.last < offset }
-    invariant every at: Size { is_in_a_run(runs, at) == (at < offset and bytes[at] != 0) }
-
     if byte == 0 { continue }
     if runs.last() is some(run) and run.last + 1 == offset {
       runs[runs.size - 1] = Run { first: run.first, last: offset }

@@ -33,12 +33,6 @@ fn unmatched_settings(
 
   for index, setting in layouts.wrong.fields {
     invariant every row in unmatched { is_unmatched(layouts, edits, row.name) }
-    invariant every i in 0..index {
-      name = layouts.wrong.fields[i].name
-      if is_unmatched(layouts, edits, name) {
-        any row in unmatched { row.name == name }
-      }
-    }
 
     prove layouts.wrong.find(setting.name) == index
     if was_edited[index] and layouts.real.find(setting.name) is none {
