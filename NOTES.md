@@ -1,10 +1,7 @@
 # Notes
 
 ## Open questions
-- **Should a record be skipped when it's just the disk of `--out` that refuses its name?** That happens
-  with `one` and `ONE` on a disk that ignores case. For now nothing is saved, the exit code is 3 and the
-  message names the record. Another `--out` can take them all, whereas after a skip, records/one would
-  open the other scanner's record.
+None.
 
 ## Rules that must always hold
 1. A value is called recovered only when every one of its bits is determined, and then it's the value
@@ -13,12 +10,17 @@
    for an edit that missed it to be completed.
 3. The range reported for a partly lost number includes its original value.
 4. Nobody is sent to measure a value that the records and the log determine, and every damaged field
-   is either repaired or listed to be measured again.
+   is repaired, measured or listed to be measured again.
 5. A record that contradicts the log is never passed off as repaired.
 6. The damaged records are never changed, and the results appear whole or not at all.
 7. In a record that isn't skipped, every bit that a stray write reached is in a field called
-   recoverable or lost, or in a byte that undeclared.csv lists.
+   recoverable, lost or measured, or in a byte that undeclared.csv lists.
 8. unmatched.csv gives a value only when every one of its bits is determined.
+9. A measured value changes only its own field, only where the run asked for it, and reads back exactly.
+10. A measurement says nothing about the past. It never recovers another field, narrows a range or
+    makes a record contradict the log.
+11. In a ready record, every field holds its right value or the one measured for it, and no undeclared
+    byte was hit.
 
 ## Other rules
 - A write is stray unless both layouts give its setting the same bits and type. Even then, a copy is
@@ -27,12 +29,13 @@
 - What's written past the end of a record is dropped, and what's read there could be anything.
 - A recovered number is converted to the real field's width, sign and byte order. If it doesn't fit,
   it's listed to be measured again. Bytes only fit a `bytes` field of the same length.
-- A field that was both edited and damaged gets the edited value or none, and never its old one.
+- A field that was both edited and damaged is recovered with the edited value or not at all, and never
+  with its old one.
 - A copy from a setting that the real layout lacks has no right value, unless an earlier edit gave that
   setting one. Its target is listed to be measured again.
 - A missed edit whose value can't be recovered is listed to be measured again, though its field is
   untouched. One whose value the field already holds isn't listed at all.
-- With `--apply-missed`, a field that an edit missed counts as recoverable or lost.
+- With `--apply-missed`, a field that an edit missed counts as recoverable, lost or measured.
 - undeclared.csv lists a byte whether or not its value changed, and nothing past the record's end.
 - A setting's value in unmatched.csv is what its last edit would have given it under the real layout.
   One that was copied from a real field is shown in that field's type, even if the setting's is narrower.
@@ -40,8 +43,14 @@
   them, and they don't change the exit code.
 - The names that can't be saved are `.partial-tree-` followed by digits, or by `of-` and anything, in
   capitals or not. A record that's also skipped for another reason is listed with that one.
+- A name that only the disk of `--out` refuses, such as `one` beside `ONE` on a disk that ignores case,
+  isn't skipped. Nothing is saved, the exit code is 3 and the message names the record.
 - The whole run is refused for overlapping fields, an unknown column, setting or record in the log, a
   logged value that doesn't fit its setting, a copy between different types, a file that can't be read,
   or `--out` inside the records' folder.
-- A logged number in hex is the setting's raw bits, so 0xfe in an `i8` is -2.
+- A logged or measured number in hex is the raw bits, so 0xfe in an `i8` is -2.
+- In a `--measured` file, as in the log, headings are exact, and a row with more or fewer cells than the
+  header refuses the run, since there's no telling which cell is which. Ignored columns may share a name.
+- A value for a skipped record still has to be one that its field can hold.
+- All of a field's values have the same outcome. A later file doesn't overrule an earlier one.
 - A layout's size is below 4 GiB, and its lines may end in LF, CR LF or CR.
