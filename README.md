@@ -13,6 +13,7 @@ list of values to measure again.
 4 records: 28 fields untouched, 3 recoverable, 1 lost
 1 value to measure again, in remeasure.csv
 2 missed edits recovered but not written, in recovered.csv (see --apply-missed)
+2 records ready to load, in ready.csv
 ```
 
 - In SC01, `gain` and `dark_offset` were written in each other's places, and both are put back.
@@ -69,6 +70,7 @@ the utility left them. A missing row, or a record that's already repaired, can't
 | undeclared.csv | each run of bytes in which a stray write reached a bit that no real field declares, as decimal offsets |
 | unmatched.csv | each edited setting that has no real field of exactly that name, and the value that its last edit would have given it under the real layout. That's empty if there's none, or if any bit of it is undetermined |
 | skipped.csv | each record that has the wrong size, isn't a file, contradicts the log or has a name that can't be saved. It gets no repaired copy |
+| ready.csv | each record that's ready to load: it isn't skipped, has no row in remeasure.csv or undeclared.csv, and has no missed edit left unwritten. A row in unmatched.csv doesn't hold it back |
 
 The results get the usual permissions of new files, even if the records were private. CSV cells are
 exact and aren't escaped for a spreadsheet, which may round a number of over 15 digits, or run a name

@@ -52,11 +52,14 @@ fn with_swap(records: [(Str, Str)], scene: fn()) {
   )
 }
 
-const swap_summary = """
+const swap_counts = """
   1 record: 0 fields untouched, 2 recoverable, 0 lost
   0 values to measure again, in remeasure.csv
 
   """
+
+const one_ready = "1 record ready to load, in ready.csv\n"
+const swap_summary = swap_counts + one_ready
 
 fn lines_of(path: Str) -> List<Text> {
   (read_file(path) else panic("{path} is missing")).lines().map(line => copy line)
@@ -73,6 +76,7 @@ test "a fleet is repaired, and the damaged records are kept" with scenarios {
         3 records: 3 fields untouched, 2 recoverable, 1 lost
         1 value to measure again, in remeasure.csv
         1 missed edit recovered but not written, in recovered.csv (see --apply-missed)
+        2 records ready to load, in ready.csv
 
         """,
     }
@@ -89,6 +93,7 @@ test "a fleet is repaired, and the damaged records are kept" with scenarios {
     expect lines_of("out/undeclared.csv") == ["record,first_byte,last_byte"]
     expect lines_of("out/unmatched.csv") == ["record,setting,value"]
     expect lines_of("out/skipped.csv") == ["record,reason"]
+    expect lines_of("out/ready.csv") == ["record", "one", "unedited"]
   })
 }
 
@@ -97,6 +102,7 @@ test "--apply-missed completes an edit that missed its field" with scenarios {
     expect run_command("{repair} --apply-missed").stdout.lines() == [
       "3 records: 2 fields untouched, 3 recoverable, 1 lost",
       "1 value to measure again, in remeasure.csv",
+      "2 records ready to load, in ready.csv",
     ]
     expect read_file_bytes("out/records/two") == [4, 4, 1]
     expect lines_of("out/fields.csv")[2] == "two,recoverable,lost"
@@ -117,6 +123,7 @@ test "undeclared bytes that were hit are listed, and left as they were found" wi
           1 value to measure again, in remeasure.csv
           1 missed edit recovered but not written, in recovered.csv (see --apply-missed)
           3 undeclared bytes hit, in undeclared.csv
+          0 records ready to load, in ready.csv
 
           """,
       }
@@ -139,6 +146,7 @@ test "an edit of a setting that's spelled differently is listed" with scenarios 
           1 record: 1 field untouched, 1 recoverable, 0 lost
           0 values to measure again, in remeasure.csv
           1 edited setting with no real field, in unmatched.csv
+          1 record ready to load, in ready.csv
 
           """,
       }
@@ -174,6 +182,7 @@ test "unmatched settings are in the wrong layout's order, and skipped records ha
           2 undeclared bytes hit, in undeclared.csv
           3 edited settings with no real field, in unmatched.csv
           1 record skipped, in skipped.csv
+          0 records ready to load, in ready.csv
 
           """,
       }
@@ -204,7 +213,10 @@ test "a record that can't be trusted is skipped, and the rest are repaired" with
     write_file("fleet/short", "ab")
     write_file("fleet/sub/inner", "abc")
     result = run_command(repair)
-    expect result.exit_code == 1 and result.stdout.ends_with("4 records skipped, in skipped.csv\n")
+    expect result.exit_code == 1
+      and result.stdout.ends_with(
+        "4 records skipped, in skipped.csv\n2 records ready to load, in ready.csv\n"
+      )
     expect lines_of("out/skipped.csv")[1..] == [
       "long,the real layout has 3 bytes but this file doesn't",
       "one,line 2 of the log contradicts it or an earlier line",
@@ -266,8 +278,11 @@ test "edits are undone in the record that the log names, and no other" (first: P
 
 test "a record whose name can't be saved is skipped, and the rest are repaired" with scenarios {
   with_swap([("fleet/one", "AB"), ("fleet/.partial-tree-of-o", "CD")], () => {
-    expect run_command(repair)
-      == CommandResult { exit_code: 1, stdout: "{swap_summary}1 record skipped, in skipped.csv\n" }
+    expect run_command(repair) == CommandResult {
+      exit_code: 1,
+      stdout: "{swap_counts}1 record skipped, in skipped.csv\n{one_ready}",
+    }
+
     expect lines_of("out/skipped.csv")[1..] == [".partial-tree-of-o,its name can't be saved"]
     expect read_file("out/records/one") == "BA"
   })

@@ -12,6 +12,7 @@ pub type Report {
   undeclared: csv.Writer,
   unmatched: csv.Writer,
   skipped: csv.Writer,
+  ready: csv.Writer,
   counts: Counts = Counts {},
 }
 
@@ -25,6 +26,7 @@ data Counts {
   undeclared_bytes: Int = 0,
   unmatched: Int = 0,
   skipped: Int = 0,
+  ready: Int = 0,
 }
 
 pub fn Report.new(real: read Layout) -> Report {
@@ -38,6 +40,7 @@ pub fn Report.new(real: read Layout) -> Report {
     undeclared: sheet(["record", "first_byte", "last_byte"]),
     unmatched: sheet(["record", "setting", "value"]),
     skipped: sheet(["record", "reason"]),
+    ready: sheet(["record"]),
   }
 }
 
@@ -63,6 +66,10 @@ pub fn Report.add(edit self, record: Str, damaged: [u8], findings: Findings) {
   @fields.end_row()
   for run in findings.undeclared { @add_undeclared(record, run) }
   for setting in findings.unmatched { @add_unmatched(record, setting) }
+  if findings.is_ready() {
+    @counts.ready += 1
+    @ready.write_row([record])
+  }
 }
 
 // Notes a record for which no repaired copy is written.
@@ -82,6 +89,7 @@ pub fn Report.take_files(edit self) -> List<(Text, Text)> {
     ("undeclared.csv", @undeclared.take_text()),
     ("unmatched.csv", @unmatched.take_text()),
     ("skipped.csv", @skipped.take_text()),
+    ("ready.csv", @ready.take_text()),
   ]
 }
 
@@ -110,6 +118,7 @@ pub fn Report.summary(self) -> Text {
     text.add("{counts.skipped.with_noun("record", "records")} skipped, in skipped.csv\n")
   }
 
+  text.add("{counts.ready.with_noun("record", "records")} ready to load, in ready.csv\n")
   text
 }
 

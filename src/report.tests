@@ -1,5 +1,5 @@
 import ./layout
-import ./triage { Known }
+import ./triage { Known, Remedy }
 
 test "each verdict goes in the files that it belongs in" {
   real = layout.parse("size 2000\na 0 u8\nb 1 i8\nc 2 bytes 1\nd 3 u8\ne 4 i8")
@@ -44,6 +44,7 @@ test "each verdict goes in the files that it belongs in" {
     ("undeclared.csv", "record,first_byte,last_byte\none,5,5\none,1000,1999\n"),
     ("unmatched.csv", "record,setting,value\none,x,0xff\none,y,\n"),
     ("skipped.csv", "record,reason\ntwo,\"too short, by far\"\n"),
+    ("ready.csv", "record\n"),
   ]
 
   expect report.summary().lines() == [
@@ -53,5 +54,28 @@ test "each verdict goes in the files that it belongs in" {
     "1,001 undeclared bytes hit, in undeclared.csv",
     "2 edited settings with no real field, in unmatched.csv",
     "1 record skipped, in skipped.csv",
+    "0 records ready to load, in ready.csv",
   ]
+}
+
+test "a record is ready unless a field or an undeclared byte may be wrong" {
+  real = layout.parse("size 2\na 0 u8\nb 1 bytes 1")
+  recovered = Remedy.recovered(List.filled(8, true))
+  lost = Remedy.measure(Loss { reason: :overwritten, original: none, edited: none })
+  fine = Findings { verdicts: [:untouched, :untouched], undeclared: [], unmatched: [] }
+  var report = Report(real)
+  for (name, findings) in [
+    ("untouched", fine),
+    ("lost", Findings { ..fine, verdicts: [:untouched, :damaged(lost)] }),
+    ("recovered", Findings { ..fine, verdicts: [:untouched, :damaged(recovered)] }),
+    ("missed", Findings { ..fine, verdicts: [:missed(recovered), :untouched] }),
+    ("missed and lost", Findings { ..fine, verdicts: [:untouched, :missed(lost)] }),
+    ("undeclared", Findings { ..fine, undeclared: [Run { first: 0, last: 0 }] }),
+    ("unmatched", Findings { ..fine, unmatched: [Unmatched { name: "x", value: none }] }),
+  ] {
+    report.add(name, [0, 0], findings)
+  }
+
+  expect report.take_files().has(("ready.csv", "record\nuntouched\nrecovered\nunmatched\n"))
+  expect report.summary().ends_with("\n3 records ready to load, in ready.csv\n")
 }

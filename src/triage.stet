@@ -56,6 +56,14 @@ pub data Findings {
   unmatched: List<Unmatched>,
 }
 
+// Whether the repaired record can be loaded. An unmatched setting has no field that could be wrong.
+pub fn Findings.is_ready(self) -> Bool {
+  @undeclared.is_empty() and @verdicts.all(verdict => match verdict {
+    :untouched | :damaged(:recovered(_)) => true
+    :missed(_) | :damaged(:measure(_)) => false
+  })
+}
+
 pub fn triage(layouts: Layouts, damaged: [u8], edits: [Edit]) -> Findings {
   require damaged.size == layouts.real.size
   proved require are_edits_of(edits, layouts.wrong)
