@@ -131,6 +131,7 @@ fn check_field(slot: Slot, histories: [History], verdict: Verdict, repaired: Int
   expect slot.get(repaired) == if verdict is :damaged(:recovered(_)) { right } else { some(found) }
   match verdict {
     :untouched => expect right == found
+    :measured(_) => panic("nothing was measured")
     :missed(:recovered(bits)) | :damaged(:recovered(bits)) => {
       expect bits.size == slot.width
       expect right == slot.number(List.filled_by(bits.size, i => Int(bits[i]) << i).sum())

@@ -233,7 +233,8 @@ pub spec fn spares_the_rest(
 }
 
 // Whether each field of a repaired record holds its right value, unless its verdict lists it as a
-// missed edit or as one that has to be measured again, and all that the verdicts say is true.
+// missed edit or as one that has to be measured again, and all that the verdicts say is true. A
+// field that had to be measured may hold a measured value instead.
 pub spec fn is_right_or_listed(
   past: Past,
   layouts: Layouts,
@@ -254,6 +255,9 @@ pub spec fn is_right_or_listed(
         and if remedy is :measure(loss) {
           must_be_measured(loss.reason, past, layouts, damaged, edits, field)
         }
+      :measured(bits) => field.span.read(repaired) == bits and any reason: Reason {
+        must_be_measured(reason, past, layouts, damaged, edits, field)
+      }
     }
   }
 }

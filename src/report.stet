@@ -21,6 +21,7 @@ data Counts {
   untouched: Int = 0,
   recoverable: Int = 0,
   lost: Int = 0,
+  measured: Int = 0,
   missed: Int = 0,
   remeasure: Int = 0,
   undeclared_bytes: Int = 0,
@@ -53,7 +54,7 @@ pub fn Report.add(edit self, record: Str, damaged: [u8], findings: Findings) {
     @add_status(verdict)
     field = @real.fields[index]
     match verdict {
-      :untouched => {}
+      :untouched | :measured(_) => {}
       :damaged(:recovered(bits)) => @add_recovered(record, field, damaged, bits, "yes")
       :missed(:recovered(bits)) => {
         @counts.missed += 1
@@ -135,6 +136,10 @@ fn Report.add_status(edit self, verdict: Verdict) {
     :damaged(:measure(_)) => {
       @counts.lost += 1
       @fields.write_cell("lost")
+    }
+    :measured(_) => {
+      @counts.measured += 1
+      @fields.write_cell("measured")
     }
   }
 }

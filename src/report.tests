@@ -68,6 +68,7 @@ test "a record is ready unless a field or an undeclared byte may be wrong" {
     ("untouched", fine),
     ("lost", Findings { ..fine, verdicts: [:untouched, :damaged(lost)] }),
     ("recovered", Findings { ..fine, verdicts: [:untouched, :damaged(recovered)] }),
+    ("measured", Findings { ..fine, verdicts: [:measured(List.filled(8, true)), :untouched] }),
     ("missed", Findings { ..fine, verdicts: [:missed(recovered), :untouched] }),
     ("missed and lost", Findings { ..fine, verdicts: [:untouched, :missed(lost)] }),
     ("undeclared", Findings { ..fine, undeclared: [Run { first: 0, last: 0 }] }),
@@ -76,6 +77,7 @@ test "a record is ready unless a field or an undeclared byte may be wrong" {
     report.add(name, [0, 0], findings)
   }
 
-  expect report.take_files().has(("ready.csv", "record\nuntouched\nrecovered\nunmatched\n"))
-  expect report.summary().ends_with("\n3 records ready to load, in ready.csv\n")
+  expect report.take_files()
+    .has(("ready.csv", "record\nuntouched\nrecovered\nmeasured\nunmatched\n"))
+  expect report.summary().ends_with("\n4 records ready to load, in ready.csv\n")
 }

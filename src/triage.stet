@@ -35,8 +35,9 @@ pub fn Layouts.new(take real: Layout, take wrong: Layout) -> Layouts {
 
 pub type Verdict =
   | untouched
-  | missed(Remedy)   // It's untouched too, but an edit that was meant for it went elsewhere.
-  | damaged(Remedy)  // It's recoverable or lost, according to the remedy.
+  | missed(Remedy)        // It's untouched too, but an edit that was meant for it went elsewhere.
+  | damaged(Remedy)       // It's recoverable or lost, according to the remedy.
+  | measured(List<Bool>)  // It was lost, and this value has been measured for it since.
 
 pub type Remedy = recovered(List<Bool>) | measure(Loss)
 
@@ -59,7 +60,7 @@ pub data Findings {
 // Whether the repaired record can be loaded. An unmatched setting has no field that could be wrong.
 pub fn Findings.is_ready(self) -> Bool {
   @undeclared.is_empty() and @verdicts.all(verdict => match verdict {
-    :untouched | :damaged(:recovered(_)) => true
+    :untouched | :damaged(:recovered(_)) | :measured(_) => true
     :missed(_) | :damaged(:measure(_)) => false
   })
 }
@@ -185,21 +186,21 @@ pub fn apply_missed(edit verdicts: [Verdict]) {
   }
 }
 
-// Writes each recovered value into its damaged field. A lost field is left as it was found.
+// Writes each recovered or measured value into its field. A lost field is left as it was found.
 pub fn repair(real: Layout, damaged: [u8], verdicts: [Verdict]) -> List<u8> {
   require damaged.size == real.size, verdicts.size == real.fields.size
   claim result.size == damaged.size
 
-  // A recoverable field holds its recovered value.
+  // A recoverable or measured field holds its value.
   claim every index in 0..verdicts.size {
-    if verdicts[index] is :damaged(:recovered(bits)) {
+    if verdicts[index] is :damaged(:recovered(bits)) | :measured(bits) {
       real.fields[index].span.read(result) == bits
     }
   }
 
   // Every other field is as it was found.
   claim every index in 0..verdicts.size {
-    if verdicts[index] is not :damaged(:recovered(_)) {
+    if verdicts[index] is not :damaged(:recovered(_)) | :measured(_) {
       real.fields[index].span.read(result) == real.fields[index].span.read(damaged)
     }
   }
@@ -213,7 +214,9 @@ pub fn repair(real: Layout, damaged: [u8], verdicts: [Verdict]) -> List<u8> {
 
   var repaired = copy damaged
   for index, verdict in verdicts {
-    if verdict is :damaged(:recovered(bits)) { real.fields[index].span.write(edit repaired, bits) }
+    if verdict is :damaged(:recovered(bits)) | :measured(bits) {
+      real.fields[index].span.write(edit repaired, bits)
+    }
   }
 
   repaired

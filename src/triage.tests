@@ -23,6 +23,7 @@ fn describe(verdict: Verdict, field: Field) -> Text {
     :untouched => "untouched"
     :missed(remedy) => "missed {describe_remedy(remedy, field)}"
     :damaged(remedy) => describe_remedy(remedy, field)
+    :measured(_) => panic("nothing was measured")
   }
 }
 

@@ -81,6 +81,15 @@ pub fn Format.range(self, partial: [Bool?]) -> Range? {
   Range { low: @number(least), high: @number(greatest) }
 }
 
+// Bytes are within any range, even one for a number that was meant for their field.
+pub fn Format.is_within(self, bits: [Bool], range: Range?) -> Bool {
+  require bits.size == @width
+
+  if @kind is :bytes { return true }
+  ends = range else panic("a number has a range")
+  ends.low <= @number(bits) <= ends.high
+}
+
 // Returns the same value in another format, or none if that format can't hold it.
 pub fn Format.convert(self, bits: [Bool], to: Format) -> List<Bool>? {
   require bits.size == @width
