@@ -2,5 +2,5 @@ stet 55 sha384:26ddffcae810c9e652173bd82c143449b901fbec22662ef3d37be99e9c436ea6b
 
 // All that this program may access. If its code needs more, stet check says what to add.
 limits src/main.stet
-  may read $--real, $--wrong, $--log, $1, $1/../fields.csv, $1/../recovered.csv, $1/../remeasure.csv, $1/../skipped.csv
+  may read $--real, $--wrong, $--log, each $--measured, $1, $1/../fields.csv, $1/../recovered.csv, $1/../remeasure.csv, $1/../skipped.csv
   may edit $--out

@@ -3,6 +3,7 @@ import cli
 import io
 import ./edit_log { Edit, are_edits_of }
 import ./layout
+import ./measurements { Measurement, Measurements }
 import ./mistake { Mistake }
 import ./triage { Layouts }
 
@@ -17,12 +18,14 @@ pub type Inputs {
   pub readonly names: List<Text>,  // the records' names, sorted
   folder: io.Folder,
   edits: Map<Text, List<Edit>>,
+  measurements: Measurements,
 }
   claim every _, changes in @edits { are_edits_of(changes, @layouts.wrong) }
   // No edit is for a record that won't be looked at.
   claim every name, _ in @edits { @names.has(name) }
 
-pub fn load(real: Path, wrong: Path, log: Path, records: cli.File) -> Inputs fails Unusable {
+pub fn load(real: Path, wrong: Path, log: Path, records: cli.File, sheets: [cli.File]) -> Inputs
+    fails Unusable {
   {
     layouts = Layouts(parse_file(real, layout.parse), parse_file(wrong, layout.parse))
     edits = parse_file(log, text => edit_log.parse(text, layouts.wrong))
@@ -45,13 +48,22 @@ pub fn load(real: Path, wrong: Path, log: Path, records: cli.File) -> Inputs fai
       }
     }
 
-    Inputs { layouts, names, folder, edits }
+    var measurements = Measurements()
+    for sheet in sheets {
+      parse_file(sheet.path(), text => measurements.add_sheet(text, layouts.real, present))
+    }
+
+    Inputs { layouts, names, folder, edits, measurements }
   } catch io.Error(e) {
     fail Unusable { message: e.unquoted() }
   }
 }
 
 pub fn Inputs.edits_of(self, name: Str) -> [Edit] { @edits.get(name) else [] }
+
+pub fn Inputs.measurements_of(self, name: Str) -> List<Measurement> {
+  @measurements.of(name, @layouts.real)
+}
 
 // A failure to read stops the run, since it says nothing about the record and may not happen again.
 pub fn Inputs.read_record(self, name: Str) -> List<u8> fails Skipped | Unusable {

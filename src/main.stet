@@ -4,6 +4,7 @@ import file_trees { TreeWriter }
 import io
 import system
 import ./inputs { Inputs, Skipped, Unusable }
+import ./measured
 import ./past { Past }
 import ./replay { Contradiction }
 import ./report { Report }
@@ -15,12 +16,13 @@ import ./triage {
 // Works out which settings survived after records were edited with the wrong layout, and repairs
 // what it can.
 data Options {
-  real: cli.File,      // the layout that the records really have
-  wrong: cli.File,     // the layout that the utility assumed
-  log: cli.File,       // the utility's edits, as CSV
-  records: cli.File,   // the folder of damaged records, with a file for each
-  out: cli.File,       // a new folder for the repaired records and the reports
-  apply_missed: Bool,  // also write an edit's value into a field that no stray write reached
+  real: cli.File,            // the layout that the records really have
+  wrong: cli.File,           // the layout that the utility assumed
+  log: cli.File,             // the utility's edits, as CSV
+  records: cli.File,         // the folder of damaged records, with a file for each
+  out: cli.File,             // a new folder for the repaired records and the reports
+  apply_missed: Bool,        // also write an edit's value into a field that no stray write reached
+  measured: List<cli.File>,  // values that were measured again, as CSV
 }
 
 Options is cli.Cli {
@@ -28,10 +30,11 @@ Options is cli.Cli {
   wrong as "--wrong LAYOUT",
   log as "--log FILE",
   records as "RECORDS",
-  out as "--out FOLDER"
+  out as "--out FOLDER",
+  measured as "--measured FILE"
 }
 
-const some_skipped: u8 = 1
+const some_left_out: u8 = 1
 const bad_input: u8 = 2
 const not_saved: u8 = 3
 
@@ -47,7 +50,7 @@ const output_options = system.TreeOptions {
 claim before save_record(_, name, repaired) { last repair_record(_, name, _, _) returned repaired }
 
 // A record is only listed as skipped when its repair was refused.
-claim before Report.skip(_, name, _) { repair_record(_, name, _, _) failed Skipped }
+claim before Report.skip(_, name, _, _) { repair_record(_, name, _, _) failed Skipped }
 
 // Missed edits are applied only if the command line asks for that.
 claim before repair_record(_, _, apply_missed, _) {
@@ -56,7 +59,7 @@ claim before repair_record(_, _, apply_missed, _) {
 
 // Files are only written as one new folder, once that's known not to be among the damaged records.
 claim before file_trees.save_tree_with(out, options, _) {
-  not options.replace_target and any inputs.load(_, _, _, records) returned _ {
+  not options.replace_target and any inputs.load(_, _, _, records, _) returned _ {
     io.is_within(out, records.path()) returned false
   }
 }
@@ -147,7 +150,10 @@ fn repair_record(given: Inputs, name: Str, apply_missed: Bool, edit report: Repo
 
   if not can_be_saved(name) { fail Skipped { reason: "its name can't be saved" } }
   if apply_missed { triage.apply_missed(edit findings.verdicts) }
+  measurements = given.measurements_of(name)
+  outcomes = measured.apply(given.layouts.real, measurements, edit findings.verdicts)
   report.add(name, damaged, findings)
+  report.add_measured(name, measurements, outcomes)
   triage.repair(given.layouts.real, damaged, findings.verdicts)
 }
 
@@ -170,14 +176,14 @@ fn write_results(given: Inputs, apply_missed: Bool, edit report: Report, edit tr
   // No record is left out without a word.
   claim if succeeds {
     every name in given.names {
-      save_record(_, name, _) returned _ or Report.skip(_, name, _) returned _
+      save_record(_, name, _) returned _ or Report.skip(_, name, _, _) returned _
     }
   }
 
   tree.add_folder("records")
   for name in given.names {
     repaired = repair_record(given, name, apply_missed, edit report) catch Skipped(e) {
-      report.skip(name, e.reason)
+      report.skip(name, e.reason, given.measurements_of(name))
       continue
     }
 
@@ -196,10 +202,16 @@ fn check_destination(out: Path, records: Path) fails Unusable {
 
 fn repair_fleet(options: Options) -> u8 fails Unusable {
   (records, out) = (options.records, options.out.path())
-  given = inputs.load(options.real.path(), options.wrong.path(), options.log.path(), records)
+  given = inputs.load(
+    options.real.path(),
+    options.wrong.path(),
+    options.log.path(),
+    records,
+    options.measured,
+  )
   check_destination(out, records.path())
 
-  var report = Report(given.layouts.real)
+  var report = Report(given.layouts.real, has_sheets: not options.measured.is_empty())
   file_trees.save_tree_with(out, output_options, (edit tree) => {
     write_results(given, options.apply_missed, edit report, edit tree)
   }) catch error.Error(e) {
@@ -209,7 +221,7 @@ fn repair_fleet(options: Options) -> u8 fails Unusable {
   }
 
   for line in report.summary().lines() { Console.print(line) }
-  if report.has_skipped() { some_skipped } else { 0 }
+  if report.has_skipped() or report.has_unwritten_values() { some_left_out } else { 0 }
 }
 
 // Prints the message on standard error, with any control characters escaped, and returns the code.

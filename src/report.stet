@@ -1,17 +1,21 @@
 // The CSV files and the summary that the service manager reads.
 import csv
 import ./layout { Field, Layout }
+import ./measured { Outcome }
+import ./measurements { Measurement }
 import ./triage { Findings, Loss, Run, Unmatched, Verdict }
 import ./value { Range }
 
 pub type Report {
   real: read Layout,
+  has_sheets: Bool,  // whether --measured was given, even with no values
   fields: csv.Writer,
   recovered: csv.Writer,
   remeasure: csv.Writer,
   undeclared: csv.Writer,
   unmatched: csv.Writer,
   skipped: csv.Writer,
+  measured: csv.Writer,
   ready: csv.Writer,
   counts: Counts = Counts {},
 }
@@ -27,12 +31,15 @@ data Counts {
   undeclared_bytes: Int = 0,
   unmatched: Int = 0,
   skipped: Int = 0,
+  out_of_range: Int = 0,
+  unwritten: Int = 0,
   ready: Int = 0,
 }
 
-pub fn Report.new(real: read Layout) -> Report {
+pub fn Report.new(real: read Layout, has_sheets: Bool = false) -> Report {
   Report {
     real,
+    has_sheets,
     fields: sheet(["record"] + real.fields.map(field => field.name)),
     recovered: sheet(["record", "field", "found", "recovered", "written"]),
     remeasure: sheet([
@@ -41,6 +48,7 @@ pub fn Report.new(real: read Layout) -> Report {
     undeclared: sheet(["record", "first_byte", "last_byte"]),
     unmatched: sheet(["record", "setting", "value"]),
     skipped: sheet(["record", "reason"]),
+    measured: sheet(["record", "field", "value", "outcome"]),
     ready: sheet(["record"]),
   }
 }
@@ -73,13 +81,35 @@ pub fn Report.add(edit self, record: Str, damaged: [u8], findings: Findings) {
   }
 }
 
+pub fn Report.add_measured(
+  edit self,
+  record: Str,
+  measurements: [Measurement],
+  outcomes: [Outcome],
+) {
+  require outcomes.size == measurements.size
+
+  for position, measurement in measurements {
+    field = @real.fields[measurement.index]
+    outcome = outcomes[position]
+    for bits in measurement.values {
+      if outcome is :out_of_range { @counts.out_of_range += 1 }
+      if not outcome.is_written { @counts.unwritten += 1 }
+      @measured.write_row([record, field.name, field.format.show(bits), outcome.message])
+    }
+  }
+}
+
 // Notes a record for which no repaired copy is written.
-pub fn Report.skip(edit self, record: Str, reason: Str) {
+pub fn Report.skip(edit self, record: Str, reason: Str, measurements: [Measurement]) {
   @counts.skipped += 1
   @skipped.write_row([record, reason])
+  @add_measured(record, measurements, measurements.map(_ => Outcome.record_skipped))
 }
 
 pub fn Report.has_skipped(self) -> Bool { @counts.skipped > 0 }
+
+pub fn Report.has_unwritten_values(self) -> Bool { @counts.unwritten > 0 }
 
 // Returns each file's name and text, and leaves only the summary in the report.
 pub fn Report.take_files(edit self) -> List<(Text, Text)> {
@@ -90,15 +120,17 @@ pub fn Report.take_files(edit self) -> List<(Text, Text)> {
     ("undeclared.csv", @undeclared.take_text()),
     ("unmatched.csv", @unmatched.take_text()),
     ("skipped.csv", @skipped.take_text()),
+    ("measured.csv", @measured.take_text()),
     ("ready.csv", @ready.take_text()),
   ]
 }
 
 pub fn Report.summary(self) -> Text {
   counts = @counts
+  measured = if @has_sheets { ", {counts.measured.with_commas()} measured" } else { "" }
   var text = "{counts.records.with_noun("record", "records")}: "
     + "{counts.untouched.with_noun("field", "fields")} untouched, "
-    + "{counts.recoverable.with_commas()} recoverable, {counts.lost.with_commas()} lost\n"
+    + "{counts.recoverable.with_commas()} recoverable, {counts.lost.with_commas()} lost{measured}\n"
     + "{counts.remeasure.with_noun("value", "values")} to measure again, in remeasure.csv\n"
   if counts.missed > 0 {
     text.add("{counts.missed.with_noun("missed edit", "missed edits")} recovered but not written, ")
@@ -117,6 +149,16 @@ pub fn Report.summary(self) -> Text {
 
   if counts.skipped > 0 {
     text.add("{counts.skipped.with_noun("record", "records")} skipped, in skipped.csv\n")
+  }
+
+  if counts.out_of_range > 0 {
+    text.add("{counts.out_of_range.with_noun("measured value", "measured values")} ")
+    text.add("written out of range, in measured.csv\n")
+  }
+
+  if counts.unwritten > 0 {
+    text.add("{counts.unwritten.with_noun("measured value", "measured values")} ")
+    text.add("not written, in measured.csv\n")
   }
 
   text.add("{counts.ready.with_noun("record", "records")} ready to load, in ready.csv\n")

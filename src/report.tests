@@ -26,7 +26,7 @@ test "each verdict goes in the files that it belongs in" {
   })
 
   expect not report.has_skipped()
-  report.skip("two", "too short, by far")
+  report.skip("two", "too short, by far", [])
   expect report.has_skipped()
 
   expect report.take_files() == [
@@ -44,6 +44,7 @@ test "each verdict goes in the files that it belongs in" {
     ("undeclared.csv", "record,first_byte,last_byte\none,5,5\none,1000,1999\n"),
     ("unmatched.csv", "record,setting,value\none,x,0xff\none,y,\n"),
     ("skipped.csv", "record,reason\ntwo,\"too short, by far\"\n"),
+    ("measured.csv", "record,field,value,outcome\n"),
     ("ready.csv", "record\n"),
   ]
 
@@ -80,4 +81,32 @@ test "a record is ready unless a field or an undeclared byte may be wrong" {
   expect report.take_files()
     .has(("ready.csv", "record\nuntouched\nrecovered\nmeasured\nunmatched\n"))
   expect report.summary().ends_with("\n4 records ready to load, in ready.csv\n")
+}
+
+test "large counts of measured values have commas" {
+  real = layout.parse("size 1\na 0 u8")
+  bits = List.filled(8, true)
+  var report = Report(real, has_sheets: true)
+  for number in 0..1000 {
+    report.add("{number}", [0], Findings {
+      verdicts: [:measured(bits)],
+      undeclared: [],
+      unmatched: [],
+    })
+
+    report.add_measured("{number}", [Measurement { index: 0, values: [bits] }], [:out_of_range])
+  }
+
+  expect not report.has_unwritten_values()
+  report.skip("last", "too short", [Measurement { index: 0, values: List.filled(2000, bits) }])
+  expect report.has_unwritten_values()
+
+  expect report.summary().lines() == [
+    "1,000 records: 0 fields untouched, 0 recoverable, 0 lost, 1,000 measured",
+    "0 values to measure again, in remeasure.csv",
+    "1 record skipped, in skipped.csv",
+    "1,000 measured values written out of range, in measured.csv",
+    "2,000 measured values not written, in measured.csv",
+    "1,000 records ready to load, in ready.csv",
+  ]
 }
