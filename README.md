@@ -23,6 +23,29 @@ list of values to measure again.
 The last two edits *missed*: their own fields were never written. Those fields stay as they are, and
 the values meant for them are listed. Add `--apply-missed` to have them written too.
 
+## Measuring what's lost
+1. **Run** it as above. tmp/repaired/remeasure.csv asks for SC02's `focus`.
+2. **Measure** each value. Copy remeasure.csv, add a `measured` column and fill it in, as in
+   example/sheet.csv:
+
+       record,field,reason,original_low,original_high,edited_low,edited_high,measured
+       SC02.bin,focus,overwritten,512,767,,,640
+
+3. **Run again,** on the same damaged records and with a new `--out`:
+
+       tmp/salvage --real example/real.layout --wrong example/wrong.layout \
+         --log example/edits.csv example/fleet --out tmp/finished \
+         --measured example/sheet.csv --apply-missed
+
+```
+4 records: 26 fields untouched, 5 recoverable, 0 lost, 1 measured
+0 values to measure again, in remeasure.csv
+4 records ready to load, in ready.csv
+```
+
+Load the records that ready.csv lists. Nothing is kept from one run to the next, so as more values
+come in, give `--measured` once for each sheet so far.
+
 ## What you supply
 **The records** are a folder with one binary file for each scanner. They're only read.
 
@@ -58,27 +81,45 @@ are needed, but each value that you have can save a measurement.
 A value is decimal, or hex after `0x`. The log has to list every write, and the records have to be as
 the utility left them. A missing row, or a record that's already repaired, can't always be noticed.
 
+**A sheet** for `--measured` is CSV whose header has `record`, `field` and `measured`, in any order.
+Other columns are ignored, and so is a row whose `measured` is blank. Names and values are read as in
+the log, but by the real layout. An unknown record or field, or a value that its field can't hold,
+refuses the run. Each value gets the first outcome that applies:
+
+| Outcome | When |
+|-|-|
+| `record skipped` | its record is in skipped.csv |
+| `not asked for` | without `--measured`, this run wouldn't list the field in remeasure.csv |
+| `conflict` | the field was given different values. To settle it, blank out the wrong ones |
+| `needs --apply-missed` | no stray write reached the field, and that option isn't given |
+| `written out of range` | it's a number outside the edited range, or the original range if there's no edited one. Scanners drift, so it's written anyway |
+| `written` | otherwise |
+
+Only the last two change anything. A measurement says nothing about the past, so it never recovers
+another field, even one that was meant to be its copy.
+
 ## What you get
 `--out` names a new folder, which appears whole or not at all.
 
 | File | Holds |
 |-|-|
 | records/ | the repaired records. A lost field is left as it was found, so it's wrong until it's measured |
-| fields.csv | `untouched`, `recoverable` or `lost`, for each field of each record |
+| fields.csv | `untouched`, `recoverable`, `lost` or `measured`, for each field of each record |
 | recovered.csv | each recovered value, what the field held, and whether the value was written |
 | remeasure.csv | each value to measure again, and why. A number has the range of its original value, and of the edited value if there was one |
 | undeclared.csv | each run of bytes in which a stray write reached a bit that no real field declares, as decimal offsets |
 | unmatched.csv | each edited setting that has no real field of exactly that name, and the value that its last edit would have given it under the real layout. That's empty if there's none, or if any bit of it is undetermined |
 | skipped.csv | each record that has the wrong size, isn't a file, contradicts the log or has a name that can't be saved. It gets no repaired copy |
+| measured.csv | each different value that was given for a field, and its outcome |
 | ready.csv | each record that's ready to load: it isn't skipped, has no row in remeasure.csv or undeclared.csv, and has no missed edit left unwritten. A row in unmatched.csv doesn't hold it back |
 
 The results get the usual permissions of new files, even if the records were private. CSV cells are
 exact and aren't escaped for a spreadsheet, which may round a number of over 15 digits, or run a name
 that starts with `=`.
 
-The exit code is 0 if every record was sorted, even with lost fields, 1 if some were skipped, 2 if
-the input can't be used, and 3 if the results couldn't be saved. If they were saved but the summary
-can't be printed, it's 101, or 141 for a closed pipe.
+The exit code is 0 if every record was sorted, even with lost fields, 1 if some were skipped or a
+measured value wasn't written, 2 if the input can't be used, and 3 if the results couldn't be saved.
+If they were saved but the summary can't be printed, it's 101, or 141 for a closed pipe.
 
 100,000 records of 256 bytes, with about a million edits, took 12 seconds and 450 MB. Each bit
 that's written is traced, so one edit of a 1 MB `bytes` field takes 3 seconds and 750 MB.
