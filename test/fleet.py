@@ -3,6 +3,7 @@
 
 It covers what the exhaustive model in src/ is too small for: wide fields, both byte orders and
 bytes. One large fleet has unrelated layouts, and many small ones have layouts that nearly agree.
+Each is then run again with measured values.
 An argument sets the number of records in the large one.
 """
 import csv
@@ -21,6 +22,9 @@ OVERWRITTEN = "overwritten"
 EDIT_LOST = "the edited value didn't survive"
 DOES_NOT_FIT = "the edited value doesn't fit the real field"
 NO_SUCH_SOURCE = "copied from a setting that this model lacks"
+SHEETS = ["monday.csv", "tuesday.csv"]
+WRITTEN = ["written", "written out of range"]
+NOT_WRITTEN = ["not asked for", "conflict", "needs --apply-missed"]
 rng = random.Random(1)
 
 
@@ -256,6 +260,36 @@ def rows_by_field(path):
     return by_field
 
 
+def draw_measured(field, right, row, rng):
+    """Returns some values for a field. `row` is its row in remeasure.csv, if it has one."""
+    if rng.random() > (0.9 if row else 0.02):
+        return []
+    choices = [right, field.value_of(rng.getrandbits(field.width))]
+    if row and row["original_low"]:
+        ends = [int(row[column]) for column in list(row)[3:] if row[column]]
+        choices += [end + step for end in ends for step in (-1, 0, 1)]
+    return rng.choices([v for v in choices if field.can_hold(v)], k=rng.choice([1, 1, 1, 2, 3]))
+
+
+def spell(field, value, rng):
+    is_plain = field.kind == "bytes" or rng.random() < 0.5
+    return value if is_plain else hex(value % (1 << field.width))
+
+
+def outcome_of(field, value, values, row, may_write):
+    """Follows README's table, given the field's row from a run without --measured."""
+    if not row:
+        return "not asked for"
+    if len(values) > 1:
+        return "conflict"
+    if not may_write:
+        return "needs --apply-missed"
+    column = "edited" if row["edited_low"] else "original"
+    if field.kind == "bytes" or int(row[f"{column}_low"]) <= value <= int(row[f"{column}_high"]):
+        return "written"
+    return "written out of range"
+
+
 class Fleet:
     """Damaged records in a folder of their own, with the two layouts and the log."""
 
@@ -275,14 +309,20 @@ class Fleet:
                 (self.folder / "fleet" / name).write_bytes(damaged)
                 log.writerows([name, *row] for row in rows)
 
+    def run(self, out, apply_missed, sheets=()):
+        """Returns the exit code."""
+        arguments = f"--real real --wrong wrong --log log.csv fleet --out {out}".split()
+        arguments += ["--apply-missed"] if apply_missed else []
+        arguments += [f"--measured={sheet}" for sheet in sheets]
+        start = time.monotonic()
+        exit_code = subprocess.run([os.environ["PROGRAM"], *arguments], cwd=self.folder).returncode
+        print(f"took {time.monotonic() - start:.2f} s")
+        return exit_code
+
     def check(self, apply_missed, seen):
         """Repairs the fleet, checks every result, and counts the kinds of result in `seen`."""
         out = "applied" if apply_missed else "out"
-        arguments = f"--real real --wrong wrong --log log.csv fleet --out {out}".split()
-        arguments += ["--apply-missed"] if apply_missed else []
-        start = time.monotonic()
-        subprocess.run([os.environ["PROGRAM"], *arguments], cwd=self.folder, check=True)
-        print(f"took {time.monotonic() - start:.2f} s")
+        assert self.run(out, apply_missed) == 0, self.folder
 
         out = self.folder / out
         recovered = rows_by_field(out / "recovered.csv")
@@ -308,6 +348,71 @@ class Fleet:
             seen["unmatched with a value" if row["value"] else "unmatched with none"] += 1
             if not apply_missed:  # With it, check_fleets expects the same rows.
                 check_unmatched(row, self.real, *self.pasts[row["record"]])
+        self.check_ready(out, {}, seen)
+
+    def check_ready(self, out, written, seen):
+        """Checks that ready.csv follows from the other files, and that its records are right."""
+        held_back = rows_of(out / "remeasure.csv") + rows_of(out / "undeclared.csv")
+        held_back += [row for row in rows_of(out / "recovered.csv") if row["written"] == "no"]
+        ready = sorted(set(self.pasts) - {row["record"] for row in held_back})
+        assert rows_of(out / "ready.csv") == [{"record": name} for name in ready], out
+        for name in ready:
+            original, edits = self.pasts[name]
+            right, expected = right_values(self.real, original, edits), bytearray(original)
+            for field in self.real.values():
+                field.put(expected, written.get((name, field.name), right[field.name]))
+            assert (out / "records" / name).read_bytes() == expected, (out, name)
+            seen["ready"] += 1
+
+    def write_sheets(self):
+        """Spreads values over two sheets, and returns each field's different ones in order."""
+        rng = random.Random(str(self.folder))  # This leaves the later fleets as they were.
+        asked, rows, given = rows_by_field(self.folder / "out" / "remeasure.csv"), [], {}
+        for name, past in self.pasts.items():
+            right = right_values(self.real, *past)
+            for field in self.real.values():
+                values = draw_measured(field, right[field.name], asked.get((name, field.name)), rng)
+                rows += [(name, field, value) for value in values]
+        rng.shuffle(rows)
+        for sheet, part in zip(SHEETS, (rows[::2], rows[1::2])):
+            with open(self.folder / sheet, "w", newline="") as file:
+                writer = csv.writer(file)
+                writer.writerow(["field", "measured", "record"])
+                for name, field, value in part:
+                    writer.writerow([field.name, spell(field, value, rng), name])
+                    given.setdefault((name, field.name), {})[value] = True
+        return given
+
+    def check_measured(self, given, apply_missed, seen):
+        """Checks that the results differ from those without the sheets just by what was written."""
+        before = self.folder / ("applied" if apply_missed else "out")
+        out = self.folder / f"{before.name}-measured"
+        exit_code = self.run(out.name, apply_missed, SHEETS)
+        asked, statuses = rows_by_field(before / "remeasure.csv"), rows_of(before / "fields.csv")
+        outcomes, written = [], {}
+        for status in statuses:
+            name = status["record"]
+            record = bytearray((before / "records" / name).read_bytes())
+            strays = stray_bits(self.real, self.pasts[name][1])
+            for field in self.real.values():
+                key, may_write = (name, field.name), apply_missed or field.mask() & strays != 0
+                for value in given.get(key, []):
+                    outcome = outcome_of(field, value, given[key], asked.get(key), may_write)
+                    outcomes.append([*key, str(value), outcome])
+                    seen[outcome] += 1
+                    if outcome in WRITTEN:
+                        field.put(record, value)
+                        written[key], status[field.name] = value, "measured"
+            assert (out / "records" / name).read_bytes() == record, (out, name)
+
+        assert [list(row.values()) for row in rows_of(out / "measured.csv")] == outcomes, out
+        assert exit_code == int(len(written) < len(outcomes)), out
+        assert rows_of(out / "fields.csv") == statuses, out
+        still_asked = [row for key, row in asked.items() if key not in written]
+        assert rows_of(out / "remeasure.csv") == still_asked, out
+        for name in "recovered.csv", "undeclared.csv", "unmatched.csv", "skipped.csv":
+            assert (out / name).read_bytes() == (before / name).read_bytes(), (out, name)
+        self.check_ready(out, written, seen)
 
     def check_record(self, name, apply_missed, statuses, recovered, remeasure, seen):
         """Checks and removes the record's rows, and returns what its repaired copy should hold."""
@@ -355,6 +460,9 @@ def check_fleets(fleets, expected):
         for name in "remeasure.csv", "unmatched.csv":
             lists = [(fleet.folder / out / name).read_text() for out in ("out", "applied")]
             assert lists[0] == lists[1], f"--apply-missed changed {name} in {fleet.folder}"
+        given = fleet.write_sheets()
+        fleet.check_measured(given, False, seen)
+        fleet.check_measured(given, True, seen)
     print(dict(seen))
     assert set(expected) <= set(seen) <= set(RESULTS + AGREED), f"the kinds of result: {seen}"
 
@@ -368,6 +476,7 @@ STATUSES = ["untouched", "recoverable", "lost"]
 REASONS = [OVERWRITTEN, EDIT_LOST, DOES_NOT_FIT, NO_SUCH_SOURCE]
 LISTED = ["undeclared", "unmatched with a value", "unmatched with none"]
 RESULTS = STATUSES + REASONS + LISTED + [f"missed and {status}" for status in STATUSES]
+RESULTS += WRITTEN + NOT_WRITTEN + ["ready"]
 AGREED = [f"agreed and {status}" for status in STATUSES]
 
 count = int(sys.argv[1]) if sys.argv[1:] else 5000
