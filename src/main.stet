@@ -106,16 +106,16 @@ fn repair_record(given: Inputs, name: Str, apply_missed: Bool, edit report: Repo
     }
   }
 
-  // The report calls a field damaged if a stray write reached it. Only --apply-missed adds others,
-  // and it leaves no edit as missed.
+  // The report calls a field damaged or measured if a stray write reached it. Only --apply-missed
+  // adds others, and it leaves no edit as missed.
   claim before Report.add(_, _, _, findings) {
     every index, field in given.layouts.real.fields {
       if is_reached(given.layouts, given.edits_of(name), field) {
-        findings.verdicts[index] is :damaged(_)
+        findings.verdicts[index] is :damaged(_) | :measured(_)
       } else if apply_missed {
         findings.verdicts[index] is not :missed(_)
       } else {
-        findings.verdicts[index] is not :damaged(_)
+        findings.verdicts[index] is not :damaged(_) | :measured(_)
       }
     }
   }

@@ -1,9 +1,9 @@
 // Decides what becomes of each measured value. This follows the verdicts and isn't a clue for the
 // replay, since a scanner may have drifted from what its record once held.
 import ./layout { Layout }
-import ./measurements { Measurement }
+import ./measurements { Measurement, are_in_order }
 import ./triage { Verdict }
-import ./value { Format }
+import ./value { Format, includes }
 
 pub table Outcome    | message: Str           | is_written: Bool {
   record_skipped     | "record skipped"       | false
@@ -18,9 +18,27 @@ pub table Outcome    | message: Str           | is_written: Bool {
 // each measurement's outcome. Any `triage.apply_missed` has to come first.
 pub fn apply(real: Layout, measurements: [Measurement], edit verdicts: [Verdict]) -> List<Outcome> {
   require verdicts.size == real.fields.size
+  proved require are_in_order(measurements, real)
+  claim result.size == measurements.size
+  claim every position, measurement in measurements {
+    is_handled(measurement, result[position], real, old verdicts, verdicts)
+  }
+
+  claim every index, before in old verdicts {
+    verdicts[index] == before or any measurement in measurements { measurement.index == index }
+  }
 
   var outcomes = List<Outcome>()
-  for measurement in measurements {
+  for done, measurement in measurements {
+    invariant outcomes.size == done
+    invariant every position in 0..done {
+      is_handled(measurements[position], outcomes[position], real, old verdicts, verdicts)
+    }
+
+    invariant every index, before in old verdicts {
+      verdicts[index] == before or any position in 0..done { measurements[position].index == index }
+    }
+
     index = measurement.index
     outcome = outcome_of(measurement.values, real.fields[index].format, verdicts[index])
     if outcome.is_written { verdicts[index] = :measured(measurement.values[0]) }
@@ -31,8 +49,54 @@ pub fn apply(real: Layout, measurements: [Measurement], edit verdicts: [Verdict]
 }
 
 fn outcome_of(values: [List<Bool>], format: Format, verdict: Verdict) -> Outcome {
+  claim is_deserved(result, values, format, verdict)
+
   :damaged(:measure(loss)) | :missed(:measure(loss)) = verdict else return :not_asked_for
   [bits] = values else return :conflict
   if verdict is :missed(_) { return :needs_apply_missed }
   if format.is_within(bits, loss.edited else loss.original) { :written } else { :out_of_range }
+}
+
+// Whether the outcome is the one for these values, given their field's verdict without them.
+spec fn is_deserved(
+  outcome: Outcome,
+  values: [List<Bool>],
+  format: Format,
+  verdict: Verdict,
+) -> Bool {
+  match outcome {
+    :record_skipped => false
+    :not_asked_for => verdict is not :damaged(:measure(_)) | :missed(:measure(_))
+    :conflict => verdict is :damaged(:measure(_)) | :missed(:measure(_)) and values.size != 1
+    :needs_apply_missed => verdict is :missed(:measure(_)) and values.size == 1
+    :out_of_range | :written => verdict is :damaged(:measure(loss))
+      and values.size == 1
+      and (outcome is :written)
+        == (format.kind is :bytes
+          or includes(
+            if loss.edited is none { loss.original } else { loss.edited },
+            values[0],
+            format.kind,
+          ))
+  }
+}
+
+// Whether a measurement got its outcome, and changed its field's verdict just if it was written.
+spec fn is_handled(
+  measurement: Measurement,
+  outcome: Outcome,
+  real: Layout,
+  before: [Verdict],
+  after: [Verdict],
+) -> Bool {
+  index = measurement.index
+  index < real.fields.size
+    and before.size == real.fields.size
+    and after.size == before.size
+    and is_deserved(outcome, measurement.values, real.fields[index].format, before[index])
+    and if outcome is :written | :out_of_range {
+      after[index] is :measured(bits) and bits == measurement.values[0]
+    } else {
+      after[index] == before[index]
+    }
 }

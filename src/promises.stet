@@ -156,13 +156,14 @@ pub spec fn lists_hit_bytes(layouts: Layouts, edits: [Edit], runs: [Run]) -> Boo
   }
 }
 
-// Whether every bit that a stray write reached is in a damaged field or a listed byte.
+// Whether every bit that a stray write reached is in a damaged or measured field, or in a listed
+// byte.
 pub spec fn mentions_all_damage(layouts: Layouts, edits: [Edit], findings: Findings) -> Bool {
   findings.verdicts.size == layouts.real.fields.size
     and every place in 0..8 * Int(layouts.real.size) {
       if is_reached_at(layouts, edits, place) {
         is_in_a_run(findings.undeclared, place / 8) or any index, field in layouts.real.fields {
-          field.span.covers(place) and findings.verdicts[index] is :damaged(_)
+          field.span.covers(place) and findings.verdicts[index] is :damaged(_) | :measured(_)
         }
       }
     }

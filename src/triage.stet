@@ -113,6 +113,10 @@ pub fn triage(layouts: Layouts, damaged: [u8], edits: [Edit]) -> Findings {
     }
   }
 
+  claim if succeeds {
+    every verdict in result.verdicts { verdict is not :measured(_) }
+  }
+
   // An edit can only miss the field that it was meant for.
   claim if succeeds {
     every index, field in layouts.real.fields {

@@ -84,6 +84,7 @@ pub fn Format.range(self, partial: [Bool?]) -> Range? {
 // Bytes are within any range, even one for a number that was meant for their field.
 pub fn Format.is_within(self, bits: [Bool], range: Range?) -> Bool {
   require bits.size == @width
+  claim result == (@kind is :bytes or includes(range, bits, @kind))
 
   if @kind is :bytes { return true }
   ends = range else panic("a number has a range")
