@@ -127,27 +127,34 @@ that's written is traced, so one edit of a 1 MB `bytes` field takes 3 seconds an
 ## What's proved
 A *past* is an original record and the entered values that lead to the damaged record and the log.
 These hold for every past, of the record that `repair_record` in src/main.stet returns and of the
-findings that it gives the report. src/past.stet and src/promises.stet define the terms.
+findings that it gives the report. src/past.stet, src/promises.stet and src/measured.stet define the
+terms. A past doesn't have to agree with what was measured.
 - A recovered value is the *right* one, which the field would hold if the utility had used the real
   layout. So a value that could have been either of two is never called recovered.
-- Every field of a repaired record holds its right value, unless it's listed as one to measure again
-  or as a missed edit. A recovered edit isn't listed as missed if its field already holds the value.
-  With `--apply-missed`, no edit is left as missed.
+- Every field of a repaired record holds its right value, unless it's called measured, or listed as
+  one to measure again or as a missed edit. A recovered edit isn't listed as missed if its field
+  already holds the value. With `--apply-missed`, no edit is left as missed.
 - A field that no stray write reached keeps its bits, and so does every gap between fields. With
   `--apply-missed`, such a field can change only if the log has an edit of its setting.
-- Without `--apply-missed`, a field is called recoverable or lost if a stray write reached it, and
-  only then. Which writes are stray is defined by the two layouts and the log.
+- Without `--apply-missed`, a field is called recoverable, lost or measured if a stray write reached
+  it, and only then. Which writes are stray is defined by the two layouts and the log.
 - The original range of a lost number includes its original value. If an edit was meant to give it
   another number, there's an edited range too, which includes that number.
 - Nobody is sent to measure a value that could have been recovered. Either another past gives it a
   different right value, or no bits of the real field can stand for it, or it has no right value.
-- Every bit of the record that a stray write reached is in a field called recoverable or lost, or in a
-  byte that's listed as undeclared. Only bytes that were hit are listed, in longest runs, lowest first.
+- Every bit of the record that a stray write reached is in a field called recoverable, lost or
+  measured, or in a byte that's listed as undeclared. Only bytes that were hit are listed, in longest
+  runs, lowest first.
 - A setting is listed as unmatched if it was edited and has no real field, and only then. A value that's
   given for it is the right one. If none is given, it has no right value, or another past gives it a
   different one.
 - A record that could be read is skipped if it has no past, which is when it contradicts the log, or
   if its name can't be saved, and only then. Which names those are is only tested.
+- A field that would be lost, and was given one value, is called measured and holds exactly that
+  value's bits. Every other field has the verdict, ranges and bits that it would have with no sheets.
+- Each measured value of a record that isn't skipped gets the outcome in the table above.
+- In a ready record, every field holds its right value or the one measured for it, and no undeclared
+  byte was hit. That no record is held back needlessly is only tested.
 
 These are proved of the whole command:
 - Missed edits are applied only if `--apply-missed` was given.
@@ -160,6 +167,8 @@ These are proved of the whole command:
 - Reading the layouts and the log, and finding a record's file and its edits. The proofs start from
   what was read. Of that, they show that fields are inside the record and don't overlap, and that
   each edit names a setting of the wrong layout and a record that was found.
+- Reading the sheets, finding a record's values and counting a repeated one once. Also the outcome
+  `record skipped`, and the order of measured.csv.
 - Refusing an earlier run's results.
 - Where a field's bits lie, given its offset and byte order. The code and the claims share this.
 - That ranges are as narrow as they can be.
@@ -172,7 +181,8 @@ src/every_history.tests compares the findings on generated one-byte records with
 possible histories. test/fleet.py damages fleets with wide fields, under layouts that are unrelated
 or nearly agree, and checks the built program's files with and without `--apply-missed`. Where a
 value is lost, it shows a second history with the same record and log, and one for each end of a
-range.
+range. It then runs each fleet with sheets, checks that nothing else changes, and compares the ready
+records with the truth.
 
 Indexes and sums that aren't proved safe are checked as the program runs, and so is its limit of
 writing only to `--out`. The proofs say nothing of a run that such a check stops.

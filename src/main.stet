@@ -4,7 +4,7 @@ import file_trees { TreeWriter }
 import io
 import system
 import ./inputs { Inputs, Skipped, Unusable }
-import ./measured
+import ./measured { fills_only_losses, gives_outcomes, is_safe_to_load }
 import ./past { Past }
 import ./replay { Contradiction }
 import ./report { Report }
@@ -137,6 +137,37 @@ fn repair_record(given: Inputs, name: Str, apply_missed: Bool, edit report: Repo
         }
       }
     }
+  }
+
+  // A measured value changes only its own field, only where it was asked for, and reads back
+  // exactly.
+  claim if succeeds {
+    last triage.triage(_, _, _) returned found
+      and last Inputs.measurements_of(_, name) returned measurements
+      and last Report.add(_, name, damaged, findings) returned _
+      and fills_only_losses(
+        given.layouts.real, apply_missed, found.verdicts, measurements, findings.verdicts, damaged,
+        result,
+      )
+  }
+
+  // The report is told of each of the record's measurements, and of its outcome.
+  claim if succeeds {
+    last triage.triage(_, _, _) returned found
+      and last Inputs.measurements_of(_, name) returned measurements
+      and last Report.add_measured(_, name, measurements, outcomes) returned _
+      and gives_outcomes(given.layouts.real, apply_missed, found.verdicts, measurements, outcomes)
+  }
+
+  // Whatever really happened, a record that's called ready is safe to load.
+  claim if succeeds {
+    last Inputs.measurements_of(_, name) returned measurements
+      and last Report.add(_, name, damaged, findings) returned _
+      and every past: Past {
+        if findings.is_ready() and past.explains(damaged, given.edits_of(name)) {
+          is_safe_to_load(past, given.layouts, given.edits_of(name), measurements, result)
+        }
+      }
   }
 
   damaged = given.read_record(name)

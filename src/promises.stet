@@ -129,7 +129,7 @@ pub spec fn is_reached(layouts: Layouts, edits: [Edit], field: Field) -> Bool {
   }
 }
 
-spec fn is_reached_at(layouts: Layouts, edits: [Edit], place: Size) -> Bool {
+pub spec fn is_reached_at(layouts: Layouts, edits: [Edit], place: Size) -> Bool {
   any step in 0..edits.size {
     is_stray(layouts, edits, step) and edits[step].target.span.covers(place)
   }
