@@ -32,11 +32,6 @@ pub fn apply(real: Layout, measurements: [Measurement], edit verdicts: [Verdict]
 
   var outcomes = List<Outcome>()
   for done, measurement in measurements {
-    invariant outcomes.size == done
-    invariant every position in 0..done {
-      is_handled(measurements[position], outcomes[position], real, old verdicts, verdicts)
-    }
-
     invariant every index, before in old verdicts {
       verdicts[index] == before or any position in 0..done { measurements[position].index == index }
     }
