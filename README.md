@@ -122,7 +122,8 @@ measured value wasn't written, 2 if the input can't be used, and 3 if the result
 If they were saved but the summary can't be printed, it's 101, or 141 for a closed pipe.
 
 100,000 records of 256 bytes, with about a million edits, took 12 seconds and 450 MB. Each bit
-that's written is traced, so one edit of a 1 MB `bytes` field takes 3 seconds and 750 MB.
+that's written is traced, so one edit of a 1 MB `bytes` field takes 3 seconds and 750 MB. Sheets with
+1.6 million rows added 3 seconds and 300 MB to that fleet.
 
 ## What's proved
 A *past* is an original record and the entered values that lead to the damaged record and the log.
