@@ -1,7 +1,11 @@
 # Notes
 
 ## Open questions
-None.
+- Should a field that no stray write reached get its safe value without `--apply-missed`? remeasure.csv
+  lists such a field if an edit missed it and can't be recovered. The ticket for safe values gives one
+  to every listed field, but doesn't name rule 2, which keeps this one the same. So rule 2 wins: the
+  field keeps its own value, and the summary doesn't count it. With `--apply-missed` it's lost, and
+  gets its safe value.
 
 ## Rules that must always hold
 1. A value is called recovered only when every one of its bits is determined, and then it's the value
@@ -21,6 +25,9 @@ None.
     makes a record contradict the log.
 11. In a ready record, every field holds its right value or the one measured for it, and no undeclared
     byte was hit.
+12. A safe value never passes for a calibration: its field is still listed to be measured, and its
+    record isn't ready.
+13. A safe value reads back exactly, and never replaces a recovered or measured one.
 
 ## Other rules
 - A write is stray unless both layouts give its setting the same bits and type. Even then, a copy is
@@ -48,9 +55,10 @@ None.
 - The whole run is refused for overlapping fields, an unknown column, setting or record in the log, a
   logged value that doesn't fit its setting, a copy between different types, a file that can't be read,
   or `--out` inside the records' folder.
-- A logged or measured number in hex is the raw bits, so 0xfe in an `i8` is -2.
+- A logged, measured or safe number in hex is the raw bits, so 0xfe in an `i8` is -2.
 - In a `--measured` file, as in the log, headings are exact, and a row with more or fewer cells than the
   header refuses the run, since there's no telling which cell is which. Ignored columns may share a name.
 - A value for a skipped record still has to be one that its field can hold.
 - All of a field's values have the same outcome. A later file doesn't overrule an earlier one.
+- A lost field whose measured values conflict is still lost, so it gets its safe value.
 - A layout's size is below 4 GiB, and its lines may end in LF, CR LF or CR.
