@@ -1,14 +1,16 @@
 // A record's size and its named fields, and the text that describes them:
 //
 //   size 16
-//   gain    0x02  u16le
+//   gain    0x02  u16le  safe 600
 //   mode    6     u8     bits 0-2   # 0 is the word's lowest bit
 //   serial  8     bytes  6
 import ./mistake { Mistake }
 import ./span { ByteOrder, Span, are_apart }
 import ./value { Format, Kind }
 
-pub data Field { name: Text, span: Span, format: Format } where span.width == format.width
+// `safe` is a harmless value, which stands in for a lost one until that's measured.
+pub data Field { name: Text, span: Span, format: Format, safe: List<Bool>? = none }
+  where span.width == format.width, if safe is some(bits) { bits.size == span.width }
 
 // Fields may leave gaps, but they can't overlap.
 pub type Layout {
@@ -81,6 +83,16 @@ fn parse_size(words: [Str]) -> u32 {
 }
 
 fn parse_field(words: [Str]) -> Field {
+  // The first word is the field's name, even if it's "safe".
+  start = 1 + (words[1..].find("safe") else return parse_plain_field(words))
+  field = parse_plain_field(words[..start])
+  [text] = words[start + 1..] else fail problem("expected one value after safe")
+  safe =
+    field.format.parse(text) else fail problem("{text} isn't a value that {field.name} can hold")
+  Field { ..field, safe }
+}
+
+fn parse_plain_field(words: [Str]) -> Field {
   match words {
     [name, offset, "bytes", size] => bytes_field(name, parse_count(offset), parse_count(size))
     [name, offset, word] => number_field(name, parse_count(offset), parse_word(word), none)

@@ -26,6 +26,22 @@ test "every form of field is read" {
   expect layout.find("lamp") == 2 and layout.find("Lamp") is none
 }
 
+test "any field may end with a safe value" {
+  layout = parse("""
+    size 16
+    focus  0  u16be  safe 600
+    trim   2  i8     bits 0-3  safe -2
+    tilt   2  i8     bits 4-7  safe 0xe
+    table  3  bytes  2  safe 0x5859  # flat
+    lamp   5  u8     # safe 1
+    safe   6  u64le  safe 18446744073709551615
+    """)
+
+  expect layout.fields.map(field => field.safe.map(bits => field.format.show(bits)) else "")
+    == ["600", "-2", "-2", "0x5859", "", "18446744073709551615"]
+  expect parse("size 1\nsafe 0 u8").fields[0].safe is none
+}
+
 test "a file from Windows is read" {
   expect parse("\u{feff}size 1\r\nsize 0 u8\r\n").find("size") == 0
 }
@@ -90,8 +106,33 @@ test "a malformed field is refused" {
   expect mistake_in("size 9\na 0").starts_with("2: expected NAME OFFSET TYPE")
 }
 
+test "a safe value has to be there, and to end its line" {
+  tail = each("safe", "safe # 1", "safe 1 2", "safe 1 safe 1", "safe 1 bits 0-3")
+  expect mistake_in("size 9\na 0 u8 {tail}") == "2: expected one value after safe"
+  expect mistake_in("size 9\n{each("safe 1", "a 0 safe 1", "a 0 u8 Safe 1", "a 0 u8 bits safe 1")}")
+    .starts_with("2: expected NAME OFFSET TYPE")
+  expect mistake_in("size 9 safe 1") == "1: {expected_size}"
+}
+
+test "a safe value has to be one that its field can hold" {
+  (form, text) = each(
+    ("u8", "256"),
+    ("u8", "-1"),
+    ("u8", "safe"),
+    ("u16be bits 0-9", "1024"),
+    ("i8 bits 0-3", "8"),
+    ("i8 bits 0-3", "-9"),
+    ("i8 bits 0-3", "0xfe"),
+    ("bytes 2", "0x58"),
+    ("bytes 2", "5859"),
+    ("bytes 0xffffffff", "0x00"),
+  )
+  expect mistake_in("size 0xffffffff\na 0 {form} safe {text}")
+    == "2: {text} isn't a value that a can hold"
+}
+
 test "a damaged layout is read or refused, and never panics" (position: u8, byte: u8) {
-  var text = copy "size 16\na 0x2 i16be\nb 6 u24le bits 7-9\nc 10 bytes 6".bytes
+  var text = copy "size 16\na 0x2 i16be\nb 6 u24le bits 7-9\nc 10 bytes 6\nd 0 i8 safe -2".bytes
   text[Int(position) % text.size] = byte
   _ = mistake_in(text.utf8_lossy())
 }

@@ -643,6 +643,32 @@ test "a skipped record's values are listed in their place, whatever its fault" w
   })
 }
 
+// As in `with_lost_focus`, but both real fields have safe values.
+fn with_safe_focus(scene: fn()) {
+  with_files(
+    "size 3\ngain 0 u8 safe 1\nfocus 1 u16be safe 16961\n",
+    "size 3\ngain 2 u8\n",
+    "record,setting\none,gain\nthree,gain\n",
+    [("fleet/one", "ABC"), ("fleet/two", "DEF"), ("fleet/three", "GHI")],
+    scene,
+  )
+}
+
+test "a bad safe value in either layout stops the run" with scenarios {
+  (file, text, message) = each(
+    (
+      "real",
+      "size 3\ngain 0 u8\nfocus 1 u16be bits 0-9 safe 1024\n",
+      "real:3: 1024 isn't a value that focus can hold",
+    ),
+    ("wrong", "size 3\ngain 2 u8 safe\n", "wrong:2: expected one value after safe"),
+  )
+  with_safe_focus(() => {
+    write_file(file, text)
+    expect run_command(repair) == refusal(message) and not io.exists("out")
+  })
+}
+
 test "whatever fails, the results are whole or absent" with scenarios {
   with_fleet(() => check_all_or_nothing(repair))
 }
