@@ -149,8 +149,11 @@ pub spec fn fills_only_losses(
         verdicts[index] is :measured(_) and was_measured(measurements, index, held)
       } else {
         verdicts[index] == without
-          and held
-            == if without is :damaged(:recovered(bits)) { bits } else { field.span.read(damaged) }
+          and held == match without {
+            :damaged(:recovered(bits)) => bits
+            :damaged(:measure(_)) => field.safe else field.span.read(damaged)
+            else => field.span.read(damaged)
+          }
       }
     }
 }

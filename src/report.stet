@@ -3,7 +3,7 @@ import csv
 import ./layout { Field, Layout }
 import ./measured { Outcome }
 import ./measurements { Measurement }
-import ./triage { Findings, Loss, Run, Unmatched, Verdict }
+import ./triage { Findings, Loss, Run, Unmatched, Verdict, stand_in }
 import ./value { Range }
 
 pub type Report {
@@ -28,6 +28,7 @@ data Counts {
   measured: Int = 0,
   missed: Int = 0,
   remeasure: Int = 0,
+  safe: Int = 0,
   undeclared_bytes: Int = 0,
   unmatched: Int = 0,
   skipped: Int = 0,
@@ -61,6 +62,7 @@ pub fn Report.add(edit self, record: Str, damaged: [u8], findings: Findings) {
   for index, verdict in findings.verdicts {
     @add_status(verdict)
     field = @real.fields[index]
+    if stand_in(field, verdict) is not none { @counts.safe += 1 }
     match verdict {
       :untouched | :measured(_) => {}
       :damaged(:recovered(bits)) => @add_recovered(record, field, damaged, bits, "yes")
@@ -132,6 +134,11 @@ pub fn Report.summary(self) -> Text {
     + "{counts.untouched.with_noun("field", "fields")} untouched, "
     + "{counts.recoverable.with_commas()} recoverable, {counts.lost.with_commas()} lost{measured}\n"
     + "{counts.remeasure.with_noun("value", "values")} to measure again, in remeasure.csv\n"
+  if counts.safe > 0 {
+    text.add("{counts.safe.with_noun("safe value", "safe values")} written, ")
+    text.add("to stand in until measured\n")
+  }
+
   if counts.missed > 0 {
     text.add("{counts.missed.with_noun("missed edit", "missed edits")} recovered but not written, ")
     text.add("in recovered.csv (see --apply-missed)\n")

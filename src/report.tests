@@ -110,3 +110,13 @@ test "large counts of measured values have commas" {
     "1,000 records ready to load, in ready.csv",
   ]
 }
+
+test "a large count of safe values has commas" {
+  real = layout.parse("size 1\na 0 bytes 1 safe 0x00")
+  lost = Remedy.measure(Loss { reason: :overwritten, original: none, edited: none })
+  findings = Findings { verdicts: [:damaged(lost)], undeclared: [], unmatched: [] }
+  var report = Report(real)
+  for number in 0..1000 { report.add("{number}", [0], findings) }
+
+  expect report.summary().lines()[2] == "1,000 safe values written, to stand in until measured"
+}

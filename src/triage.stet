@@ -190,7 +190,14 @@ pub fn apply_missed(edit verdicts: [Verdict]) {
   }
 }
 
-// Writes each recovered or measured value into its field. A lost field is left as it was found.
+// Returns the safe value that a field is to hold until it's measured, if it's lost and has one. A
+// field that an edit only missed gets none, since it still holds a value of its own.
+pub fn stand_in(field: Field, verdict: Verdict) -> [Bool]? {
+  if verdict is :damaged(:measure(_)) and field.safe is some(bits) { bits } else { none }
+}
+
+// Writes each recovered, measured or safe value into its field. A lost field with no safe value is
+// left as it was found.
 pub fn repair(real: Layout, damaged: [u8], verdicts: [Verdict]) -> List<u8> {
   require damaged.size == real.size, verdicts.size == real.fields.size
   claim result.size == damaged.size
@@ -202,10 +209,15 @@ pub fn repair(real: Layout, damaged: [u8], verdicts: [Verdict]) -> List<u8> {
     }
   }
 
-  // Every other field is as it was found.
+  // A lost field holds its safe value if it has one, and every other field is as it was found.
   claim every index in 0..verdicts.size {
     if verdicts[index] is not :damaged(:recovered(_)) | :measured(_) {
-      real.fields[index].span.read(result) == real.fields[index].span.read(damaged)
+      real.fields[index].span.read(result)
+        == if verdicts[index] is :damaged(_) and real.fields[index].safe is some(bits) {
+          bits
+        } else {
+          real.fields[index].span.read(damaged)
+        }
     }
   }
 
@@ -218,8 +230,11 @@ pub fn repair(real: Layout, damaged: [u8], verdicts: [Verdict]) -> List<u8> {
 
   var repaired = copy damaged
   for index, verdict in verdicts {
+    field = real.fields[index]
     if verdict is :damaged(:recovered(bits)) | :measured(bits) {
-      real.fields[index].span.write(edit repaired, bits)
+      field.span.write(edit repaired, bits)
+    } else if stand_in(field, verdict) is some(bits) {
+      field.span.write(edit repaired, bits)
     }
   }
 
