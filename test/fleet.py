@@ -3,7 +3,7 @@
 
 It covers what the exhaustive model in src/ is too small for: wide fields, both byte orders and
 bytes. One large fleet has unrelated layouts, and many small ones have layouts that nearly agree.
-Each is then run again with measured values.
+Each is then run again with measured values, and all of those runs again with safe values.
 An argument sets the number of records in the large one.
 """
 import csv
@@ -14,7 +14,7 @@ import sys
 import time
 from collections import Counter, namedtuple
 from functools import cache
-from itertools import groupby
+from itertools import groupby, product
 from pathlib import Path
 
 OVERHANG = 16  # The wrong layout has this many more bytes than the records do.
@@ -25,6 +25,7 @@ NO_SUCH_SOURCE = "copied from a setting that this model lacks"
 SHEETS = ["monday.csv", "tuesday.csv"]
 WRITTEN = ["written", "written out of range"]
 NOT_WRITTEN = ["not asked for", "conflict", "needs --apply-missed"]
+SAFE = ["safe value written", "safe value withheld", "no safe value"]
 rng = random.Random(1)
 
 
@@ -295,6 +296,7 @@ class Fleet:
 
     def __init__(self, folder, size, real, wrong, count):
         self.folder, self.real, self.wrong, self.pasts = Path(folder), real, wrong, {}
+        self.runs = {}
         os.makedirs(self.folder / "fleet")
         for name, fields, length in ("real", real, size), ("wrong", wrong, size + OVERHANG):
             lines = [field.line() for field in fields.values()]
@@ -309,15 +311,17 @@ class Fleet:
                 (self.folder / "fleet" / name).write_bytes(damaged)
                 log.writerows([name, *row] for row in rows)
 
-    def run(self, out, apply_missed, sheets=()):
-        """Returns the exit code."""
-        arguments = f"--real real --wrong wrong --log log.csv fleet --out {out}".split()
+    def run(self, out, apply_missed, sheets=(), layouts="--real real --wrong wrong"):
+        """Returns the exit code, and keeps it in `runs` with the summary's lines."""
+        arguments = f"{layouts} --log log.csv fleet --out {out}".split()
         arguments += ["--apply-missed"] if apply_missed else []
         arguments += [f"--measured={sheet}" for sheet in sheets]
         start = time.monotonic()
-        exit_code = subprocess.run([os.environ["PROGRAM"], *arguments], cwd=self.folder).returncode
-        print(f"took {time.monotonic() - start:.2f} s")
-        return exit_code
+        command = [os.environ["PROGRAM"], *arguments]
+        done = subprocess.run(command, cwd=self.folder, stdout=subprocess.PIPE, text=True)
+        print(f"{done.stdout}took {time.monotonic() - start:.2f} s")
+        self.runs[out] = done.returncode, done.stdout.splitlines()
+        return done.returncode
 
     def check(self, apply_missed, seen):
         """Repairs the fleet, checks every result, and counts the kinds of result in `seen`."""
@@ -414,6 +418,47 @@ class Fleet:
             assert (out / name).read_bytes() == (before / name).read_bytes(), (out, name)
         self.check_ready(out, written, seen)
 
+    def write_safe_layout(self, name, fields):
+        """Copies a layout with a safe value for most of its fields, and returns those values."""
+        rng = random.Random(f"{self.folder}/{name}")  # This leaves the later fleets as they were.
+        lines, safe = (self.folder / name).read_text().splitlines(), {}
+        for number, field in enumerate(fields.values(), 1):
+            if rng.random() < 0.7:
+                safe[field.name] = field.value_of(rng.getrandbits(field.width))
+                lines[number] += f" safe {spell(field, safe[field.name], rng)}"
+        (self.folder / f"{name}-safe").write_text("\n".join(lines))
+        return safe
+
+    def check_safe(self, safe, apply_missed, sheets, seen):
+        """Checks that safe values change only the fields that wait to be measured, and one line."""
+        plain = ("applied" if apply_missed else "out") + ("-measured" if sheets else "")
+        before, out = self.folder / plain, self.folder / f"{plain}-safe"
+        self.run(out.name, apply_missed, sheets, "--real real-safe --wrong wrong-safe")
+        assert sorted(os.listdir(out)) == sorted(os.listdir(before)), out
+        for path in before.glob("*.csv"):
+            assert (out / path.name).read_bytes() == path.read_bytes(), (out, path.name)
+
+        asked, count = rows_by_field(before / "remeasure.csv"), 0
+        for name, (_, edits) in self.pasts.items():
+            record = bytearray((before / "records" / name).read_bytes())
+            strays = stray_bits(self.real, edits)
+            for field in self.real.values():
+                if (name, field.name) not in asked:
+                    continue
+                if field.name not in safe:
+                    seen["no safe value"] += 1
+                elif apply_missed or field.mask() & strays:
+                    field.put(record, safe[field.name])
+                    seen["safe value written"] += 1
+                    count += 1
+                else:  # Rule 2 in NOTES.md keeps it the same.
+                    seen["safe value withheld"] += 1
+            assert (out / "records" / name).read_bytes() == record, (out, name)
+
+        exit_code, lines = self.runs[plain]
+        line = f"{count:,} safe value{'s' * (count != 1)} written, to stand in until measured"
+        assert self.runs[out.name] == (exit_code, lines[:2] + [line] * (count > 0) + lines[2:]), out
+
     def check_record(self, name, apply_missed, statuses, recovered, remeasure, seen):
         """Checks and removes the record's rows, and returns what its repaired copy should hold."""
         original, edits = self.pasts[name]
@@ -463,6 +508,10 @@ def check_fleets(fleets, expected):
         given = fleet.write_sheets()
         fleet.check_measured(given, False, seen)
         fleet.check_measured(given, True, seen)
+        safe = fleet.write_safe_layout("real", fleet.real)
+        fleet.write_safe_layout("wrong", fleet.wrong)
+        for apply_missed, sheets in product([False, True], [[], SHEETS]):
+            fleet.check_safe(safe, apply_missed, sheets, seen)
     print(dict(seen))
     assert set(expected) <= set(seen) <= set(RESULTS + AGREED), f"the kinds of result: {seen}"
 
@@ -476,7 +525,7 @@ STATUSES = ["untouched", "recoverable", "lost"]
 REASONS = [OVERWRITTEN, EDIT_LOST, DOES_NOT_FIT, NO_SUCH_SOURCE]
 LISTED = ["undeclared", "unmatched with a value", "unmatched with none"]
 RESULTS = STATUSES + REASONS + LISTED + [f"missed and {status}" for status in STATUSES]
-RESULTS += WRITTEN + NOT_WRITTEN + ["ready"]
+RESULTS += WRITTEN + NOT_WRITTEN + SAFE + ["ready"]
 AGREED = [f"agreed and {status}" for status in STATUSES]
 
 count = int(sys.argv[1]) if sys.argv[1:] else 5000
