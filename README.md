@@ -12,6 +12,7 @@ list of values to measure again.
 ```
 4 records: 28 fields untouched, 3 recoverable, 1 lost
 1 value to measure again, in remeasure.csv
+1 safe value written, to stand in until measured
 2 missed edits recovered but not written, in recovered.csv (see --apply-missed)
 2 records ready to load, in ready.csv
 ```
@@ -24,9 +25,13 @@ The last two edits *missed*: their own fields were never written. Those fields s
 the values meant for them are listed. Add `--apply-missed` to have them written too.
 
 ## Measuring what's lost
-1. **Run** it as above. tmp/repaired/remeasure.csv asks for SC02's `focus`.
-2. **Measure** each value. Copy remeasure.csv, add a `measured` column and fill it in, as in
-   example/sheet.csv:
+1. **Run** it as above. tmp/repaired/remeasure.csv asks for SC02's `focus`. Until that's measured,
+   its repaired record holds the *safe value* from example/real.layout in place of the stray byte:
+
+       focus        8   u16be  safe 600
+
+2. **Measure** each value, with the scanner started on its repaired record. Copy remeasure.csv, add a
+   `measured` column and fill it in, as in example/sheet.csv:
 
        record,field,reason,original_low,original_high,edited_low,edited_high,measured
        SC02.bin,focus,overwritten,512,767,,,640
@@ -43,8 +48,8 @@ the values meant for them are listed. Add `--apply-missed` to have them written 
 4 records ready to load, in ready.csv
 ```
 
-Load the records that ready.csv lists. Nothing is kept from one run to the next, so as more values
-come in, give `--measured` once for each sheet so far.
+The measured 640 has taken the safe value's place. Load the records that ready.csv lists. Nothing is
+kept from one run to the next, so as more values come in, give `--measured` once for each sheet so far.
 
 ## What you supply
 **The records** are a folder with one binary file for each scanner. They're only read.
@@ -58,7 +63,7 @@ name in both layouts are the same setting, in the same units.
 
     size 16
     serial       0     bytes  4
-    dark_offset  0x06  i16le
+    dark_offset  0x06  i16le  safe -2
     bulb_type    13    u16le  bits 12-15   # 0 is the word's lowest bit
 
 A number is unsigned (`u`) or two's complement (`i`): `u8`, `i8`, or 2 to 8 bytes with a byte order,
@@ -66,6 +71,13 @@ from `u16le` to `i64be`. Declare anything else, such as a float, as `bytes`, whi
 Only declared fields are repaired. Other bits that a stray write reached stay as they were found, and
 their bytes are listed in undeclared.csv. To have them repaired, declare them as a field.
 Checksums aren't recalculated.
+
+Any field's line may end with `safe VALUE`, a harmless stand-in for the field while it's lost. It's
+read as in the log, and one that's missing or doesn't fit refuses the run. In the wrong layout it's
+checked, but has no effect. A lost field gets the whole value, even if some of its bits survived or
+the value is outside its range. It's still listed to be measured, and no CSV file or exit code changes.
+A field in remeasure.csv that no stray write reached, because its edit missed, only gets its safe value
+with `--apply-missed`. Without that, it keeps the value that it had.
 
 **The log** is CSV with a header, and a row for each edit, oldest first. Only the first two columns
 are needed, but each value that you have can save a measurement.
@@ -103,7 +115,7 @@ another field, even one that was meant to be its copy.
 
 | File | Holds |
 |-|-|
-| records/ | the repaired records. A lost field is left as it was found, so it's wrong until it's measured |
+| records/ | the repaired records. A lost field holds its safe value, or with none is left as it was found. Either way, it's wrong until it's measured |
 | fields.csv | `untouched`, `recoverable`, `lost` or `measured`, for each field of each record |
 | recovered.csv | each recovered value, what the field held, and whether the value was written |
 | remeasure.csv | each value to measure again, and why. A number has the range of its original value, and of the edited value if there was one |
@@ -183,7 +195,8 @@ possible histories. test/fleet.py damages fleets with wide fields, under layouts
 or nearly agree, and checks the built program's files with and without `--apply-missed`. Where a
 value is lost, it shows a second history with the same record and log, and one for each end of a
 range. It then runs each fleet with sheets, checks that nothing else changes, and compares the ready
-records with the truth.
+records with the truth. Last, it repeats each run with safe values, and checks that only the lost
+fields and one line of the summary change.
 
 Indexes and sums that aren't proved safe are checked as the program runs, and so is its limit of
 writing only to `--out`. The proofs say nothing of a run that such a check stops.

@@ -28,6 +28,10 @@ expect_text repaired/recovered.csv 'SC03.bin,motor_steps,1565,1624,yes'
 [ "$(od -An -tx1 -j4 -N4 repaired/records/SC01.bin)" = ' 10 04 f7 ff' ]
 cmp fleet/SC04.bin repaired/records/SC04.bin
 
+# The lost focus holds its safe value, 600, until it's measured.
+expect_text out '1 safe value written, to stand in until measured'
+[ "$(od -An -tx1 -j8 -N2 repaired/records/SC02.bin)" = ' 02 58' ]
+
 # The lost value is measured, which finishes the fleet. Given twice, it counts once.
 printf 'field,measured,record\nfocus,0x280,SC02.bin\n' > second.csv
 expect_exit 0 "$PROGRAM" $given --out finished --measured sheet.csv --measured second.csv --apply-missed
