@@ -165,6 +165,8 @@ terms. A past doesn't have to agree with what was measured.
   if its name can't be saved, and only then. Which names those are is only tested.
 - A field that would be lost, and was given one value, is called measured and holds exactly that
   value's bits. Every other field has the verdict, ranges and bits that it would have with no sheets.
+- A lost field that has a safe value holds exactly that value's bits. It's still called lost, and its
+  record isn't ready. No other field is given its safe value, so none replaces a recovered or measured one.
 - Each measured value of a record that isn't skipped gets the outcome in the table above.
 - In a ready record, every field holds its right value or the one measured for it, and no undeclared
   byte was hit. That no record is held back needlessly is only tested.
@@ -182,6 +184,7 @@ These are proved of the whole command:
   each edit names a setting of the wrong layout and a record that was found.
 - Reading the sheets, finding a record's values and counting a repeated one once. Also the outcome
   `record skipped`, and the order of measured.csv.
+- That safe values change no CSV file or exit code, and that the wrong layout's have no effect.
 - Refusing an earlier run's results.
 - Where a field's bits lie, given its offset and byte order. The code and the claims share this.
 - That ranges are as narrow as they can be.

@@ -10,7 +10,7 @@ import ./replay { Contradiction }
 import ./report { Report }
 import ./triage {
   is_reached, is_right_or_listed, is_right_or_unknowable, lists_hit_bytes, lists_unmatched,
-  mentions_all_damage, spares_the_rest,
+  mentions_all_damage, never_passes_for_calibration, spares_the_rest,
 }
 
 // Works out which settings survived after records were edited with the wrong layout, and repairs
@@ -168,6 +168,13 @@ fn repair_record(given: Inputs, name: Str, apply_missed: Bool, edit report: Repo
           is_safe_to_load(past, given.layouts, given.edits_of(name), measurements, result)
         }
       }
+  }
+
+  // A safe value reads back exactly, only where the report is told of a loss, and its record isn't
+  // ready.
+  claim if succeeds {
+    last Report.add(_, name, damaged, findings) returned _
+      and never_passes_for_calibration(given.layouts.real, findings, damaged, result)
   }
 
   damaged = given.read_record(name)

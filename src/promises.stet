@@ -262,3 +262,22 @@ pub spec fn is_right_or_listed(
     }
   }
 }
+
+// Whether each lost field holds any safe value that it has, and keeps the record from being ready.
+// No other field is given one: it holds its recovered or measured value, or what it held before.
+pub spec fn never_passes_for_calibration(
+  real: Layout,
+  findings: Findings,
+  damaged: [u8],
+  repaired: [u8],
+) -> Bool {
+  findings.verdicts.size == real.fields.size and every index, field in real.fields {
+    held = field.span.read(repaired)
+    match findings.verdicts[index] {
+      :damaged(:recovered(bits)) | :measured(bits) => held == bits
+      :damaged(:measure(_)) => not findings.is_ready()
+        and if field.safe is some(bits) { held == bits }
+      else => held == field.span.read(damaged)
+    }
+  }
+}

@@ -230,6 +230,11 @@ pub fn repair(real: Layout, damaged: [u8], verdicts: [Verdict]) -> List<u8> {
 
   var repaired = copy damaged
   for index, verdict in verdicts {
+    // The fields that are still to come are as they were found.
+    invariant every later in index..verdicts.size {
+      real.fields[later].span.read(repaired) == real.fields[later].span.read(damaged)
+    }
+
     field = real.fields[index]
     if verdict is :damaged(:recovered(bits)) | :measured(bits) {
       field.span.write(edit repaired, bits)
