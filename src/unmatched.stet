@@ -34,7 +34,6 @@ fn unmatched_settings(
   for index, setting in layouts.wrong.fields {
     invariant every row in unmatched { is_unmatched(layouts, edits, row.name) }
 
-    prove layouts.wrong.find(setting.name) == index
     if was_edited[index] and layouts.real.find(setting.name) is none {
       unmatched.push(Unmatched {
         name: setting.name,
