@@ -138,50 +138,70 @@ that's written is traced, so one edit of a 1 MB `bytes` field takes 3 seconds an
 1.6 million rows added 3 seconds and 300 MB to that fleet.
 
 ## What's proved
-A *past* is an original record and the entered values that lead to the damaged record and the log.
-These hold for every past, of the record that `repair_record` in src/main.stet returns and of the
-findings that it gives the report. src/past.stet, src/promises.stet and src/measured.stet define the
-terms. A past doesn't have to agree with what was measured.
-- A recovered value is the *right* one, which the field would hold if the utility had used the real
-  layout. So a value that could have been either of two is never called recovered.
+The proofs are about each record's repaired bits and the findings on it, before they're written to
+files. They take the layouts, log and sheets as they were read. They assume that the layouts are correct,
+that the log lists every write, and that the record is as the utility left it. If not, even a ready record
+can be wrong.
+
+A *past* is one way that the damaged record and the log could have come about: an original record, and
+the values that were entered. The rules hold for every past, even one that disagrees with what was
+measured. A field's *right* value is the one that it would hold if the utility had used the real layout,
+with each copy passing on the whole value, even from a field too narrow for it. A write is *stray* if the
+layouts disagree on its setting's place or type, or if it copies a misplaced value.
+
+**Recovering**
+- A recovered value is the right one. So a value that could have been either of two is never called
+  recovered.
 - Every field of a repaired record holds its right value, unless it's called measured, or listed as
   one to measure again or as a missed edit. A recovered edit isn't listed as missed if its field
   already holds the value. With `--apply-missed`, no edit is left as missed.
 - A field that no stray write reached keeps its bits, and so does every gap between fields. With
   `--apply-missed`, such a field can change only if the log has an edit of its setting.
+- A record of the right size that could be read is skipped if it contradicts the log, so that it has no
+  past, or if its name can't be saved, and only then. Which names those are is only tested.
+
+**Listing the damage**
 - Without `--apply-missed`, a field is called recoverable, lost or measured if a stray write reached
-  it, and only then. Which writes are stray is defined by the two layouts and the log.
+  it, and only then.
 - The original range of a lost number includes its original value. If an edit was meant to give it
   another number, there's an edited range too, which includes that number.
-- Nobody is sent to measure a value that could have been recovered. Either another past gives it a
-  different right value, or no bits of the real field can stand for it, or it has no right value.
+- Nobody is sent to measure a value that could have been recovered. Either two pasts give it different
+  right values, or its right value doesn't fit the real field, or it has none, as when it was copied from
+  a setting that the real layout lacks.
 - Every bit of the record that a stray write reached is in a field called recoverable, lost or
-  measured, or in a byte that's listed as undeclared. Only bytes that were hit are listed, in longest
-  runs, lowest first.
+  measured, or in a byte that's listed as undeclared. Only bytes that were hit are listed, lowest first,
+  with neighbours joined into one run.
 - A setting is listed as unmatched if it was edited and has no real field, and only then. A value that's
-  given for it is the right one. If none is given, it has no right value, or another past gives it a
-  different one.
-- A record that could be read is skipped if it has no past, which is when it contradicts the log, or
-  if its name can't be saved, and only then. Which names those are is only tested.
-- A field that would be lost, and was given one value, is called measured and holds exactly that
-  value's bits. Every other field has the verdict, ranges and bits that it would have with no sheets.
-- A lost field that has a safe value holds exactly that value's bits. It's still called lost, and its
-  record isn't ready. No other field is given its safe value, so none replaces a recovered or measured one.
+  given for it is the right one. If none is given, it has no right value, or two pasts give it different
+  ones.
+
+**Measuring and loading**
+- A field that would be lost, and was given one measured value, is called measured and holds exactly
+  that value. Every other field has the status, ranges and bits that it would have with no sheets.
 - Each measured value of a record that isn't skipped gets the outcome in the table above.
+- A lost field that has a safe value holds exactly that value. It's still called lost, and its record
+  isn't ready. Only lost fields get safe values, so none replaces a recovered or measured one. A field
+  that's listed to be measured but is called untouched gets none.
 - In a ready record, every field holds its right value or the one measured for it, and no undeclared
   byte was hit. That no record is held back needlessly is only tested.
 
-These are proved of the whole command:
+**The whole run**
 - Missed edits are applied only if `--apply-missed` was given.
-- `save_record` is only given what `repair_record` returned for the same name, and the report is
-  only told to skip a record that `repair_record` refused.
-- When `write_results` returns, every record that was found has gone to `save_record` or been skipped.
-- It only writes by saving a new folder, after finding that `--out` isn't inside the records' folder.
+- If the run finishes, every record that was found has been skipped, or handed over to be saved just as it
+  was repaired and under its own name. It's only skipped if its repair was refused.
+- The command only writes by saving a new folder, after finding that `--out` isn't inside the records'
+  folder.
+
+The claims are in src/main.stet, most of them on `repair_record`. src/past.stet, src/promises.stet and
+src/measured.stet define their terms.
 
 ## What's only tested
-- Reading the layouts and the log, and finding a record's file and its edits. The proofs start from
-  what was read. Of that, they show that fields are inside the record and don't overlap, and that
-  each edit names a setting of the wrong layout and a record that was found.
+- Reading the command line. If `--log` or a layout is given twice, only the last is read, with no
+  warning, so the proofs know nothing of the other (see REVIEWS.md).
+- Reading the layouts and the log, and finding a record's file and its edits. It is proved that the
+  fields that were read are inside the record and don't overlap, and that each edit names a setting of
+  the wrong layout and a record that was found.
+- Turning the text of a logged, measured or safe value into bits, and bits back into text.
 - Reading the sheets, finding a record's values and counting a repeated one once. Also the outcome
   `record skipped`, and the order of measured.csv.
 - That safe values change no CSV file or exit code, and that the wrong layout's have no effect.
