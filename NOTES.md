@@ -28,6 +28,7 @@
 12. A safe value never passes for a calibration: its field is still listed to be measured, and its
     record isn't ready.
 13. A safe value reads back exactly, and never replaces a recovered or measured one.
+14. No log, layout or folder that's given is silently dropped.
 
 ## Other rules
 - A write is stray unless both layouts give its setting the same bits and type. Even then, a copy is

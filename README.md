@@ -52,6 +52,9 @@ The measured 640 has taken the safe value's place. Load the records that ready.c
 kept from one run to the next, so as more values come in, give `--measured` once for each sheet so far.
 
 ## What you supply
+Only `--measured` can be given more than once. Any other option that's repeated refuses the run, so
+join several logs into one, oldest first and with one header.
+
 **The records** are a folder with one binary file for each scanner. They're only read.
 
 Repairing a record twice can undo the repair, so an earlier run's results are refused. That's any
@@ -196,8 +199,7 @@ The claims are in src/main.stet, most of them on `repair_record`. src/past.stet,
 src/measured.stet define their terms.
 
 ## What's only tested
-- Reading the command line. If `--log` or a layout is given twice, only the last is read, with no
-  warning, so the proofs know nothing of the other (see REVIEWS.md).
+- Reading the command line, and refusing an option that's repeated.
 - Reading the layouts and the log, and finding a record's file and its edits. It is proved that the
   fields that were read are inside the record and don't overlap, and that each edit names a setting of
   the wrong layout and a record that was found.

@@ -268,6 +268,6 @@ fn report_error(exit_code: u8, message: Str) -> u8 {
 }
 
 fn main() -> u8 {
-  options = cli.read<Options>("salvage") catch e { return cli.report(e) }
+  options = cli.read<Options>("salvage", reject_repeats: true) catch e { return cli.report(e) }
   repair_fleet(options) catch e { report_error(bad_input, e.message) }
 }
