@@ -206,3 +206,33 @@ test "the verdicts are exactly what every possible history agrees on" (
   expect findings.unmatched.size == unmatched.size
   for index, slot in unmatched { check_unmatched(slot, histories, findings.unmatched[index]) }
 }
+
+// Nothing here says which value is right. The utility makes some edits, and then each setting is
+// typed back as it was first shown, which leaves the record as healthy as it began.
+test "a record whose edits were all undone is never changed and called ready" (
+  real_plans: [FieldPlan; 5],
+  wrong_plans: [FieldPlan; 5],
+  edit_plans: [EditPlan; 3],
+  edit_count: Width,
+  byte: u8,
+) {
+  (real, wrong) = (lay_out(real_plans, 8), lay_out(wrong_plans, 8))
+  var record = Int(byte), log = "record,setting,old,new\n", undoing = ""
+  for plan in edit_plans[..edit_count] {
+    target = wrong[plan.target % wrong.size]
+    entered = target.number(plan.entered % (1 << target.width))
+    log.add("r,{target.name.name},{target.get(record)},{entered}\n")
+    record = target.put(record, entered)
+    typed_back = if plan.logs_new { "{target.get(byte)}" } else { "" }
+    undoing.add("r,{target.name.name},,{typed_back}\n")
+  }
+
+  layouts =
+    Layouts(layout.parse(layout_text(1, "8", real)), layout.parse(layout_text(1, "8", wrong)))
+  edits = edit_log.parse(log + undoing, layouts.wrong).get("r") else []
+  var findings = triage.triage(layouts, [byte], edits)
+  if each(false, true) { triage.apply_missed(edit findings.verdicts) }
+  if findings.is_ready() {
+    expect triage.repair(layouts.real, [byte], findings.verdicts) == [byte]
+  }
+}

@@ -9,8 +9,8 @@ import ./past { Past }
 import ./replay { Contradiction }
 import ./report { Report }
 import ./triage {
-  is_reached, is_right_or_listed, is_right_or_unknowable, lists_hit_bytes, lists_unmatched,
-  mentions_all_damage, never_passes_for_calibration, spares_the_rest,
+  ended_as_first_shown, is_reached, is_right_or_listed, is_right_or_unknowable, lists_hit_bytes,
+  lists_unmatched, mentions_all_damage, never_passes_for_calibration, spares_the_rest,
 }
 
 // Works out which settings survived after records were edited with the wrong layout, and repairs
@@ -168,6 +168,17 @@ fn repair_record(given: Inputs, name: Str, apply_missed: Bool, edit report: Repo
           is_safe_to_load(past, given.layouts, given.edits_of(name), measurements, result)
         }
       }
+  }
+
+  // A record with a setting that ended as first shown is never ready.
+  claim before Report.add(_, _, damaged, findings) {
+    every index in 0..given.layouts.wrong.fields.size {
+      every bits: List<Bool> {
+        if ended_as_first_shown(given.layouts, damaged, given.edits_of(name), index, bits) {
+          not findings.is_ready()
+        }
+      }
+    }
   }
 
   // A safe value reads back exactly, only where the report is told of a loss, and its record isn't

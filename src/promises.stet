@@ -211,6 +211,42 @@ pub spec fn is_right_or_unknowable(
   }
 }
 
+// Whether the edit at this position is the first of a setting.
+spec fn is_first_edit(edits: [Edit], setting: Size, step: Size) -> Bool {
+  step < edits.size
+    and edits[step].target.index == setting
+    and every earlier in 0..step { edits[earlier].target.index != setting }
+}
+
+// Whether the edit at this position is the last of a setting.
+spec fn is_last_edit(edits: [Edit], setting: Size, step: Size) -> Bool {
+  step < edits.size
+    and edits[step].target.index == setting
+    and every later in step + 1..edits.size { edits[later].target.index != setting }
+}
+
+// Whether a setting that the layouts disagree on was first shown with this value, and in every
+// past, its last edit entered the same one.
+pub spec fn ended_as_first_shown(
+  layouts: Layouts,
+  damaged: [u8],
+  edits: [Edit],
+  index: Size,
+  bits: [Bool],
+) -> Bool {
+  setting = layouts.wrong.fields.get(index) else return false
+  (any field in layouts.real.fields { field.name == setting.name })
+    and not is_shared(layouts.real, setting)
+    and (any step in 0..edits.size {
+      is_first_edit(edits, index, step) and edits[step].old_value is some(shown) and shown == bits
+    })
+    and any step in 0..edits.size {
+      is_last_edit(edits, index, step) and edits[step].source is none and every past: Past {
+        if past.explains(damaged, edits) { past.entered_value(step, setting.format.width) == bits }
+      }
+    }
+}
+
 // Whether a repair changed nothing but fields that a stray write reached, and with `apply_missed`,
 // fields that were edited.
 pub spec fn spares_the_rest(
