@@ -29,6 +29,7 @@
     record isn't ready.
 13. A safe value reads back exactly, and never replaces a recovered or measured one.
 14. No log, layout or folder that's given is silently dropped.
+15. A record with a setting that ended as first shown is never ready.
 
 ## Other rules
 - A write is stray unless both layouts give its setting the same bits and type. Even then, a copy is
@@ -47,8 +48,11 @@
 - undeclared.csv lists a byte whether or not its value changed, and nothing past the record's end.
 - A setting's value in unmatched.csv is what its last edit would have given it under the real layout.
   One that was copied from a real field is shown in that field's type, even if the setting's is narrower.
-- undeclared.csv and unmatched.csv have no rows for a skipped record. `--apply-missed` doesn't change
-  them, and they don't change the exit code.
+- undeclared.csv, unmatched.csv and unchanged.csv have no rows for a skipped record. `--apply-missed` and
+  sheets don't change them, and they don't change the exit code. The last two list a record's settings
+  in the wrong layout's order.
+- A record only shows a value if all of its bits are inside the record. So a setting that runs past the
+  end only ended as first shown if its last edit's `new` says so.
 - The names that can't be saved are `.partial-tree-` followed by digits, or by `of-` and anything, in
   capitals or not. A record that's also skipped for another reason is listed with that one.
 - A name that only the disk of `--out` refuses, such as `one` beside `ONE` on a disk that ignores case,

@@ -51,6 +51,23 @@ the values meant for them are listed. Add `--apply-missed` to have them written 
 The measured 640 has taken the safe value's place. Load the records that ready.csv lists. Nothing is
 kept from one run to the next, so as more values come in, give `--measured` once for each sheet so far.
 
+## Settings that ended as first shown
+Someone may have typed the old values back, or saved a screen just as it was shown. The record is then
+healthy, and its repair would spoil it. The log can't tell whether such a value was meant, so
+unchanged.csv lists a record's setting if all of these hold:
+- It has a real field, and the layouts disagree on its place or type.
+- Its first edit has an `old`.
+- Its last edit isn't a copy, and wrote that same value, as its `new` or the record itself shows.
+
+The record is repaired as if the value was meant, but it isn't in ready.csv. Find out which it was:
+- **If the value was meant,** the repair is right. Load it from records/, once none of the other things
+  that keep a record out of ready.csv applies to it.
+- **If it wasn't,** don't load that repair. Take the record's rows for that setting out of the log, and run
+  again on the same damaged records. If another row copied from the setting between those edits, empty
+  that row's `copied_from` too, and check the value that its field gets by hand.
+
+Without the first edit's `old`, this isn't noticed, and a spoiled record can be called ready.
+
 ## What you supply
 Only `--measured` can be given more than once. Any other option that's repeated refuses the run, so
 join several logs into one, oldest first and with one header.
@@ -124,9 +141,10 @@ another field, even one that was meant to be its copy.
 | remeasure.csv | each value to measure again, and why. A number has the range of its original value, and of the edited value if there was one |
 | undeclared.csv | each run of bytes in which a stray write reached a bit that no real field declares, as decimal offsets |
 | unmatched.csv | each edited setting that has no real field of exactly that name, and the value that its last edit would have given it under the real layout. That's empty if there's none, or if any bit of it is undetermined |
+| unchanged.csv | each setting that ended as first shown, and that value in the wrong layout's type |
 | skipped.csv | each record that has the wrong size, isn't a file, contradicts the log or has a name that can't be saved. It gets no repaired copy |
 | measured.csv | each different value that was given for a field, and its outcome |
-| ready.csv | each record that's ready to load: it isn't skipped, has no row in remeasure.csv or undeclared.csv, and has no missed edit left unwritten. A row in unmatched.csv doesn't hold it back |
+| ready.csv | each record that's ready to load: it isn't skipped, has no row in remeasure.csv, undeclared.csv or unchanged.csv, and has no missed edit left unwritten. A row in unmatched.csv doesn't hold it back |
 
 The results get the usual permissions of new files, even if the records were private. CSV cells are
 exact and aren't escaped for a spreadsheet, which may round a number of over 15 digits, or run a name

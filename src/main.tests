@@ -92,6 +92,7 @@ test "a fleet is repaired, and the damaged records are kept" with scenarios {
     expect lines_of("out/remeasure.csv")[1..] == ["two,lamp,overwritten,256,511,,"]
     expect lines_of("out/undeclared.csv") == ["record,first_byte,last_byte"]
     expect lines_of("out/unmatched.csv") == ["record,setting,value"]
+    expect lines_of("out/unchanged.csv") == ["record,setting,value"]
     expect lines_of("out/skipped.csv") == ["record,reason"]
     expect lines_of("out/measured.csv") == ["record,field,value,outcome"]
     expect lines_of("out/ready.csv") == ["record", "one", "unedited"]
@@ -215,6 +216,30 @@ test "a record whose old values were typed back, or saved as shown, isn't ready"
     expect lines_of("out/unchanged.csv") == ["record,setting,value", "one,gain,66", "one,dark,65"]
     expect lines_of("out/ready.csv") == ["record"]
     expect read_file("out/records/one") == "BA"
+  })
+}
+
+// These are README.md's two ways on.
+test "a value that was meant needs no new run, and one that wasn't is taken out of the log"
+    with scenarios {
+  with_swap([("fleet/one", "AB")], () => {
+    write_file("log.csv", "record,setting,old\none,gain,66\none,dark,70\n")
+    expect run_command(repair).exit_code == 0 and lines_of("out/ready.csv") == ["record"]
+    expect read_file("out/records/one") == "BA"
+
+    write_file("log.csv", "record,setting,old\none,dark,70\n")
+    expect run_command("{given} --out again --apply-missed").exit_code == 0
+    expect read_file("again/records/one") == "FA" and lines_of("again/ready.csv")[1..] == ["one"]
+  })
+}
+
+test "a value that ran off the record's end is only unchanged if `new` says so" with scenarios {
+  (row, rows) = each(("one,gain,66,66", 1), ("one,gain,66,", 0), ("one,gain,322,66", 0))
+  with_swap([("fleet/one", "AB")], () => {
+    write_file("wrong", "size 3\ngain 1 u16le\n")
+    write_file("log.csv", "record,setting,old,new\n{row}\n")
+    expect run_command(repair).exit_code == 0
+    expect lines_of("out/unchanged.csv")[1..].size == rows
   })
 }
 

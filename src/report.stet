@@ -3,7 +3,7 @@ import csv
 import ./layout { Field, Layout }
 import ./measured { Outcome }
 import ./measurements { Measurement }
-import ./triage { Findings, Loss, Run, Unmatched, Verdict, stand_in }
+import ./triage { Findings, Loss, Run, Unchanged, Unmatched, Verdict, stand_in }
 import ./value { Range }
 
 pub type Report {
@@ -14,6 +14,7 @@ pub type Report {
   remeasure: csv.Writer,
   undeclared: csv.Writer,
   unmatched: csv.Writer,
+  unchanged: csv.Writer,
   skipped: csv.Writer,
   measured: csv.Writer,
   ready: csv.Writer,
@@ -31,6 +32,7 @@ data Counts {
   safe: Int = 0,
   undeclared_bytes: Int = 0,
   unmatched: Int = 0,
+  unchanged: Int = 0,
   skipped: Int = 0,
   out_of_range: Int = 0,
   unwritten: Int = 0,
@@ -48,6 +50,7 @@ pub fn Report.new(real: read Layout, has_sheets: Bool = false) -> Report {
     ]),
     undeclared: sheet(["record", "first_byte", "last_byte"]),
     unmatched: sheet(["record", "setting", "value"]),
+    unchanged: sheet(["record", "setting", "value"]),
     skipped: sheet(["record", "reason"]),
     measured: sheet(["record", "field", "value", "outcome"]),
     ready: sheet(["record"]),
@@ -77,6 +80,7 @@ pub fn Report.add(edit self, record: Str, damaged: [u8], findings: Findings) {
   @fields.end_row()
   for run in findings.undeclared { @add_undeclared(record, run) }
   for setting in findings.unmatched { @add_unmatched(record, setting) }
+  for setting in findings.unchanged { @add_unchanged(record, setting) }
   if findings.is_ready() {
     @counts.ready += 1
     @ready.write_row([record])
@@ -121,6 +125,7 @@ pub fn Report.take_files(edit self) -> List<(Text, Text)> {
     ("remeasure.csv", @remeasure.take_text()),
     ("undeclared.csv", @undeclared.take_text()),
     ("unmatched.csv", @unmatched.take_text()),
+    ("unchanged.csv", @unchanged.take_text()),
     ("skipped.csv", @skipped.take_text()),
     ("measured.csv", @measured.take_text()),
     ("ready.csv", @ready.take_text()),
@@ -152,6 +157,11 @@ pub fn Report.summary(self) -> Text {
   if counts.unmatched > 0 {
     text.add("{counts.unmatched.with_noun("edited setting", "edited settings")} ")
     text.add("with no real field, in unmatched.csv\n")
+  }
+
+  if counts.unchanged > 0 {
+    text.add("{counts.unchanged.with_noun("edited setting", "edited settings")} ")
+    text.add("ended as first shown, in unchanged.csv\n")
   }
 
   if counts.skipped > 0 {
@@ -229,6 +239,11 @@ fn Report.add_unmatched(edit self, record: Str, setting: Unmatched) {
   @counts.unmatched += 1
   shown = if setting.value is some(known) { known.format.show(known.bits) } else { "" }
   @unmatched.write_row([record, setting.name, shown])
+}
+
+fn Report.add_unchanged(edit self, record: Str, setting: Unchanged) {
+  @counts.unchanged += 1
+  @unchanged.write_row([record, setting.name, setting.value.format.show(setting.value.bits)])
 }
 
 fn ends_of(range: Range?) -> (Text, Text) {

@@ -23,6 +23,9 @@ test "each verdict goes in the files that it belongs in" {
       Unmatched { name: "x", value: Known { format: real.fields[2].format, bits: ones } },
       Unmatched { name: "y", value: none },
     ],
+    unchanged: [
+      Unchanged { name: "b", value: Known { format: real.fields[1].format, bits: ones } },
+    ],
   })
 
   expect not report.has_skipped()
@@ -43,6 +46,7 @@ test "each verdict goes in the files that it belongs in" {
     ),
     ("undeclared.csv", "record,first_byte,last_byte\none,5,5\none,1000,1999\n"),
     ("unmatched.csv", "record,setting,value\none,x,0xff\none,y,\n"),
+    ("unchanged.csv", "record,setting,value\none,b,-1\n"),
     ("skipped.csv", "record,reason\ntwo,\"too short, by far\"\n"),
     ("measured.csv", "record,field,value,outcome\n"),
     ("ready.csv", "record\n"),
@@ -54,6 +58,7 @@ test "each verdict goes in the files that it belongs in" {
     "1 missed edit recovered but not written, in recovered.csv (see --apply-missed)",
     "1,001 undeclared bytes hit, in undeclared.csv",
     "2 edited settings with no real field, in unmatched.csv",
+    "1 edited setting ended as first shown, in unchanged.csv",
     "1 record skipped, in skipped.csv",
     "0 records ready to load, in ready.csv",
   ]
@@ -63,7 +68,14 @@ test "a record is ready unless a field or an undeclared byte may be wrong" {
   real = layout.parse("size 2\na 0 u8\nb 1 bytes 1")
   recovered = Remedy.recovered(List.filled(8, true))
   lost = Remedy.measure(Loss { reason: :overwritten, original: none, edited: none })
-  fine = Findings { verdicts: [:untouched, :untouched], undeclared: [], unmatched: [] }
+  fine = Findings {
+    verdicts: [:untouched, :untouched],
+    undeclared: [],
+    unmatched: [],
+    unchanged: [],
+  }
+
+  shown = Known { format: real.fields[0].format, bits: List.filled(8, true) }
   var report = Report(real)
   for (name, findings) in [
     ("untouched", fine),
@@ -73,6 +85,7 @@ test "a record is ready unless a field or an undeclared byte may be wrong" {
     ("missed", Findings { ..fine, verdicts: [:missed(recovered), :untouched] }),
     ("missed and lost", Findings { ..fine, verdicts: [:untouched, :missed(lost)] }),
     ("undeclared", Findings { ..fine, undeclared: [Run { first: 0, last: 0 }] }),
+    ("unchanged", Findings { ..fine, unchanged: [Unchanged { name: "a", value: shown }] }),
     ("unmatched", Findings { ..fine, unmatched: [Unmatched { name: "x", value: none }] }),
   ] {
     report.add(name, [0, 0], findings)
@@ -92,6 +105,7 @@ test "large counts of measured values have commas" {
       verdicts: [:measured(bits)],
       undeclared: [],
       unmatched: [],
+      unchanged: [],
     })
 
     report.add_measured("{number}", [Measurement { index: 0, values: [bits] }], [:out_of_range])
@@ -114,7 +128,7 @@ test "large counts of measured values have commas" {
 test "a large count of safe values has commas" {
   real = layout.parse("size 1\na 0 bytes 1 safe 0x00")
   lost = Remedy.measure(Loss { reason: :overwritten, original: none, edited: none })
-  findings = Findings { verdicts: [:damaged(lost)], undeclared: [], unmatched: [] }
+  findings = Findings { verdicts: [:damaged(lost)], undeclared: [], unmatched: [], unchanged: [] }
   var report = Report(real)
   for number in 0..1000 { report.add("{number}", [0], findings) }
 

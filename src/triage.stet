@@ -2,7 +2,7 @@
 //
 // A field's right value is the one that it would hold if the utility had used the real layout: the
 // value last put in the setting of the same name, or else its original value.
-part promises, undeclared, unmatched, proofs/untouched
+part promises, unchanged, undeclared, unmatched, proofs/untouched
 
 import ./edit_log { Edit, are_edits_of }
 import ./layout { Field, Layout }
@@ -55,11 +55,12 @@ pub data Findings {
   verdicts: List<Verdict>,  // one for each field of the real layout, in order
   undeclared: List<Run>,
   unmatched: List<Unmatched>,
+  unchanged: List<Unchanged>,
 }
 
 // Whether the repaired record can be loaded. An unmatched setting has no field that could be wrong.
 pub fn Findings.is_ready(self) -> Bool {
-  @undeclared.is_empty() and @verdicts.all(verdict => match verdict {
+  @undeclared.is_empty() and @unchanged.is_empty() and @verdicts.all(verdict => match verdict {
     :untouched | :damaged(:recovered(_)) | :measured(_) => true
     :missed(_) | :damaged(:measure(_)) => false
   })
@@ -176,7 +177,8 @@ pub fn triage(layouts: Layouts, damaged: [u8], edits: [Edit]) -> Findings {
 
   undeclared = undeclared_runs(layouts.real, strays, verdicts)
   unmatched = unmatched_settings(layouts, history, edits, intents)
-  Findings { verdicts, undeclared, unmatched }
+  unchanged = unchanged_settings(layouts, history, edits)
+  Findings { verdicts, undeclared, unmatched, unchanged }
 }
 
 // Counts a field that an edit missed as damaged, so that `repair` completes the edit.

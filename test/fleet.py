@@ -133,6 +133,20 @@ def draw_edits(wrong):
     return edits
 
 
+def type_back(name, original, edits):
+    """Now and then, adds edits that enter what some settings were first shown with."""
+    rng = random.Random(name)  # This leaves the other edits as they were.
+    if rng.random() > 0.2:
+        return edits
+    logged = [edit._replace(logs_old=True) for edit in edits]
+    shown = {row[0]: row[1] for row in reversed(damage(original, logged)[1])}
+    return edits + [
+        edit._replace(source=None, entered=shown[edit.target.name], logs_new=rng.random() < 0.5)
+        for edit in edits
+        if rng.random() < 0.5
+    ]
+
+
 def damage(original, edits):
     """Returns all that the service manager gets to see: the damaged record and the log's rows."""
     record, rows = bytearray(original), []
@@ -229,6 +243,20 @@ def agrees(real, setting):
     return field is not None and (field.kind, field.places()) == (setting.kind, setting.places())
 
 
+def unchanged_rows(name, real, wrong, original, edits):
+    """Follows the rule in README.md, from just the damaged record and the log's rows."""
+    damaged, log = damage(original, edits)
+    for setting in wrong.values():
+        rows = [row for row in log if row[0] == setting.name]
+        if not rows or setting.name not in real or agrees(real, setting):
+            continue
+        (_, shown, _, _), (_, _, written, source) = rows[0], rows[-1]
+        if written == "" and setting.mask() >> 8 * len(damaged) == 0:
+            written = setting.get(damaged + bytes(OVERHANG))
+        if shown != "" and not source and written == shown:
+            yield {"record": name, "setting": setting.name, "value": str(shown)}
+
+
 def stray_bits(real, edits):
     """Returns a mask of the bits that stray writes reached."""
     misplaced, mask = set(), 0
@@ -306,7 +334,8 @@ class Fleet:
             log.writerow(["record", "setting", "old", "new", "copied_from"])
             for number in range(count):
                 name = f"{number}.bin"
-                self.pasts[name] = rng.randbytes(size), draw_edits(wrong)
+                original, edits = rng.randbytes(size), draw_edits(wrong)
+                self.pasts[name] = original, type_back(f"{folder}/{name}", original, edits)
                 damaged, rows = damage(*self.pasts[name])
                 (self.folder / "fleet" / name).write_bytes(damaged)
                 log.writerows([name, *row] for row in rows)
@@ -339,13 +368,16 @@ class Fleet:
             assert (out / "records" / name).read_bytes() == repaired, (out, name)
         assert not recovered and not remeasure, "no row is left unchecked"
 
-        undeclared, unmatched = [], []
+        undeclared, unmatched, unchanged = [], [], []
         for name, (original, edits) in sorted(self.pasts.items()):
             undeclared += undeclared_rows(name, len(original), self.real, edits)
+            unchanged += unchanged_rows(name, self.real, self.wrong, original, edits)
             lacking = {edit.target.name for edit in edits} - set(self.real)
             unmatched += [(name, setting) for setting in self.wrong if setting in lacking]
         assert rows_of(out / "undeclared.csv") == undeclared, out
         seen.update("undeclared" for _ in undeclared)
+        assert rows_of(out / "unchanged.csv") == unchanged, out
+        seen.update("unchanged" for _ in unchanged)
         rows = rows_of(out / "unmatched.csv")
         assert [(row["record"], row["setting"]) for row in rows] == unmatched, out
         for row in rows:
@@ -357,6 +389,7 @@ class Fleet:
     def check_ready(self, out, written, seen):
         """Checks that ready.csv follows from the other files, and that its records are right."""
         held_back = rows_of(out / "remeasure.csv") + rows_of(out / "undeclared.csv")
+        held_back += rows_of(out / "unchanged.csv")
         held_back += [row for row in rows_of(out / "recovered.csv") if row["written"] == "no"]
         ready = sorted(set(self.pasts) - {row["record"] for row in held_back})
         assert rows_of(out / "ready.csv") == [{"record": name} for name in ready], out
@@ -414,7 +447,8 @@ class Fleet:
         assert rows_of(out / "fields.csv") == statuses, out
         still_asked = [row for key, row in asked.items() if key not in written]
         assert rows_of(out / "remeasure.csv") == still_asked, out
-        for name in "recovered.csv", "undeclared.csv", "unmatched.csv", "skipped.csv":
+        for stem in "recovered", "undeclared", "unmatched", "unchanged", "skipped":
+            name = f"{stem}.csv"
             assert (out / name).read_bytes() == (before / name).read_bytes(), (out, name)
         self.check_ready(out, written, seen)
 
@@ -523,7 +557,7 @@ def similar_fleet(number):
 
 STATUSES = ["untouched", "recoverable", "lost"]
 REASONS = [OVERWRITTEN, EDIT_LOST, DOES_NOT_FIT, NO_SUCH_SOURCE]
-LISTED = ["undeclared", "unmatched with a value", "unmatched with none"]
+LISTED = ["undeclared", "unchanged", "unmatched with a value", "unmatched with none"]
 RESULTS = STATUSES + REASONS + LISTED + [f"missed and {status}" for status in STATUSES]
 RESULTS += WRITTEN + NOT_WRITTEN + SAFE + ["ready"]
 AGREED = [f"agreed and {status}" for status in STATUSES]
