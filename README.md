@@ -162,7 +162,7 @@ that's written is traced, so one edit of a 1 MB `bytes` field takes 3 seconds an
 The proofs are about each record's repaired bits and the findings on it, before they're written to
 files. They take the layouts, log and sheets as they were read. They assume that the layouts are correct,
 that the log lists every write, and that the record is as the utility left it. If not, even a ready record
-can be wrong.
+can be wrong. They also take each entered value as meant.
 
 A *past* is one way that the damaged record and the log could have come about: an original record, and
 the values that were entered. The rules hold for every past, even one that disagrees with what was
@@ -195,6 +195,8 @@ layouts disagree on its setting's place or type, or if it copies a misplaced val
 - A setting is listed as unmatched if it was edited and has no real field, and only then. A value that's
   given for it is the right one. If none is given, it has no right value, or two pasts give it different
   ones.
+- A setting is listed as unchanged if it ended as first shown, and only then, with that value. Here, its
+  last edit wrote the value if it did so in every past. A record with such a setting is never ready.
 
 **Measuring and loading**
 - A field that would be lost, and was given one measured value, is called measured and holds exactly
@@ -228,7 +230,8 @@ src/measured.stet define their terms.
 - Refusing an earlier run's results.
 - Where a field's bits lie, given its offset and byte order. The code and the claims share this.
 - That ranges are as narrow as they can be.
-- That each unmatched setting is listed once, in the wrong layout's order.
+- That each unmatched or unchanged setting is listed once, in the wrong layout's order.
+- That a record whose edits were all typed back, with each `old` logged, is never changed and called ready.
 - Writing each record's file, turning the findings into the CSV files, the summary and the exit code.
 - That the results are whole or absent after a kill, a power loss, a disk error or a second run at
   the same time, in simulation.

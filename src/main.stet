@@ -10,7 +10,8 @@ import ./replay { Contradiction }
 import ./report { Report }
 import ./triage {
   ended_as_first_shown, is_reached, is_right_or_listed, is_right_or_unknowable, lists_hit_bytes,
-  lists_unmatched, mentions_all_damage, never_passes_for_calibration, spares_the_rest,
+  lists_unchanged, lists_unmatched, mentions_all_damage, never_passes_for_calibration,
+  spares_the_rest,
 }
 
 // Works out which settings survived after records were edited with the wrong layout, and repairs
@@ -137,6 +138,11 @@ fn repair_record(given: Inputs, name: Str, apply_missed: Bool, edit report: Repo
         }
       }
     }
+  }
+
+  // It's told of each setting that ended as first shown, and of no other.
+  claim before Report.add(_, _, damaged, findings) {
+    lists_unchanged(given.layouts, damaged, given.edits_of(name), findings.unchanged)
   }
 
   // A measured value changes only its own field, only where it was asked for, and reads back

@@ -247,6 +247,28 @@ pub spec fn ended_as_first_shown(
     }
 }
 
+// Whether there's a row for each setting that ended as first shown, with that value in the wrong
+// layout's type, and for no other.
+pub spec fn lists_unchanged(
+  layouts: Layouts,
+  damaged: [u8],
+  edits: [Edit],
+  rows: [Unchanged],
+) -> Bool {
+  (every row in rows {
+    layouts.wrong.find(row.name) is some(index)
+      and row.value.format == layouts.wrong.fields[index].format
+      and ended_as_first_shown(layouts, damaged, edits, index, row.value.bits)
+  })
+    and every index, setting in layouts.wrong.fields {
+      every bits: List<Bool> {
+        if ended_as_first_shown(layouts, damaged, edits, index, bits) {
+          any row in rows { row.name == setting.name }
+        }
+      }
+    }
+}
+
 // Whether a repair changed nothing but fields that a stray write reached, and with `apply_missed`,
 // fields that were edited.
 pub spec fn spares_the_rest(

@@ -146,6 +146,8 @@ pub fn triage(layouts: Layouts, damaged: [u8], edits: [Edit]) -> Findings {
     }
   }
 
+  claim if succeeds { lists_unchanged(layouts, damaged, edits, result.unchanged) }
+
   history = replay.replay(damaged, edits)
   proof replay.has_a_past(history)
   intents = intents_of(layouts, edits)
@@ -177,7 +179,7 @@ pub fn triage(layouts: Layouts, damaged: [u8], edits: [Edit]) -> Findings {
 
   undeclared = undeclared_runs(layouts.real, strays, verdicts)
   unmatched = unmatched_settings(layouts, history, edits, intents)
-  unchanged = unchanged_settings(layouts, history, edits)
+  unchanged = unchanged_settings(layouts, history, damaged, edits)
   Findings { verdicts, undeclared, unmatched, unchanged }
 }
 
