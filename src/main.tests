@@ -422,6 +422,46 @@ test "a record is skipped for its name just when no tree can hold it" with scena
   })
 }
 
+// Returns the text that stands for a file name with these bytes.
+fn named(bytes: [u8]) -> Text { system.decode_file_name(bytes) }
+
+test "a record whose name can't be listed is skipped, and its name is spelled out" with scenarios {
+  (name, spelled) = each(
+    (named(concat(["M", [0xfc], "ller"])), `M\xfcller`),
+    (named("M\u{10fefc}ller"), `M\xf4\x8f\xbb\xbcller`),
+    (named(concat(["é", [0xe2, 0x82], "é", [0x80]])), `é\xe2\x82é\x80`),
+  )
+  with_swap([("fleet/one", "AB"), ("fleet/{name}", "CD")], () => {
+    expect run_command(repair) == CommandResult {
+      exit_code: 1,
+      stdout: "{swap_counts}1 record skipped, in skipped.csv\n{one_ready}",
+    }
+
+    expect lines_of("out/skipped.csv")[1..] == ["{spelled},its name can't be listed"]
+    expect lines_of("out/ready.csv")[1..] == ["one"] and io.list_names("out/records") == ["one"]
+  })
+}
+
+test "a name is spelled out even if its record is skipped for another reason" with scenarios {
+  with_swap([("fleet/one", "AB"), ("fleet/{named([0xfc])}/inner", "CD")], () => {
+    expect run_command(repair).exit_code == 1
+    expect lines_of("out/skipped.csv")[1..] == [`\xfc,it isn't a regular file`]
+  })
+}
+
+test "a log or a sheet may name a record that can't be listed, but only exactly" with scenarios {
+  name = "M\u{10fefc}"
+  with_swap([("fleet/{named(concat(["M", [0xfc]]))}", "AB")], () => {
+    write_file("log.csv", "record,setting\n{name},gain\n")
+    write_file("sheet.csv", "{sheet_header}{name},dark,1\n")
+    expect run_command(repair).exit_code == 2
+
+    write_file("fleet/{named(name)}", "CD")
+    expect run_command(measure).exit_code == 1
+    expect lines_of("out/measured.csv")[1..] == [`M\xf4\x8f\xbb\xbc,dark,1,record skipped`]
+  })
+}
+
 // Which names clash is up to the disk, so another --out can take them all.
 test "a name that only the disk refuses is given in the message" with scenarios {
   with_swap([("fleet/one", "AB"), ("fleet/ONE", "CD")], () => {

@@ -59,6 +59,12 @@ expect_exit 1 "$PROGRAM" $given --out again
 expect_text out '2 records skipped'
 cmp fleet/SC04.bin 'again/records/spare, "né" 1'
 
+# A name that isn't UTF-8 couldn't be loaded by the list, so its record is skipped.
+cp fleet/SC04.bin "$(printf 'fleet/M\374ller')"
+expect_exit 1 "$PROGRAM" $given --out latin
+expect_text latin/skipped.csv "M\\xfcller,its name can't be listed"
+[ ! -e "$(printf 'latin/records/M\374ller')" ]
+
 expect_exit 3 "$PROGRAM" $given --out again
 expect_text err 'already exists'
 
