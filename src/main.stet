@@ -50,6 +50,9 @@ const output_options = system.TreeOptions {
 // save_record is only given what the repair of that record returned.
 claim before save_record(_, name, repaired) { last repair_record(_, name, _, _) returned repaired }
 
+// The name that a record is listed under has just the bytes of its file's name.
+claim before Report.add(_, name, _, _) { system.raw_name_bytes(name) == name.bytes }
+
 // A record is only listed as skipped when its repair was refused.
 claim before Report.skip(_, name, _, _) { repair_record(_, name, _, _) failed Skipped }
 

@@ -442,6 +442,37 @@ test "a record whose name can't be listed is skipped, and its name is spelled ou
   })
 }
 
+// Part of a file's name. The last code points include those that stand for bytes in a listing.
+type NamePart = byte(u8) | char(Char) | last_code_point(u8, is_very_last: Bool)
+
+fn NamePart.bytes(self) -> List<u8> {
+  match self {
+    :byte(byte) => [byte]
+    :char(char) => copy "{char}".bytes
+    :last_code_point(low, is_very_last) => [
+      0xf4,
+      0x8f,
+      (if is_very_last { 0xbc } else { 0xb8 }) + low / 64,
+      0x80 + low % 64,
+    ]
+  }
+}
+
+test "each name in ready.csv is exactly that of a file in records/" (parts: [NamePart; 3])
+    with scenarios {
+  bytes = concat(["r", parts.flat_map(part => part.bytes()).filter(byte => byte is not 0 | '/')])
+  with_swap([("fleet/one", "AB"), ("fleet/{named(bytes)}", "CD")], () => {
+    exit_code = run_command(repair).exit_code
+    ready = csv.rows(read_file("out/ready.csv") else "", ',')[1..].map(row => copy row[0].bytes)
+    expect ready == io.list_names("out/records").map(name => system.raw_name_bytes(name))
+
+    // Only the code points that stand for bytes keep a name in UTF-8 off the list.
+    is_plain = bytes.utf8() is some(text)
+      and text.char_list().all(char => not 0x10fe80 <= Int(char) <= 0x10feff)
+    expect ready.has(bytes) == is_plain and exit_code == if is_plain { 0 } else { 1 }
+  })
+}
+
 test "a name is spelled out even if its record is skipped for another reason" with scenarios {
   with_swap([("fleet/one", "AB"), ("fleet/{named([0xfc])}/inner", "CD")], () => {
     expect run_command(repair).exit_code == 1
