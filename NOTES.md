@@ -30,6 +30,7 @@
 13. A safe value reads back exactly, and never replaces a recovered or measured one.
 14. No log, layout or folder that's given is silently dropped.
 15. A record with a setting that ended as first shown is never ready.
+16. Each name in ready.csv is exactly that of a file in records/.
 
 ## Other rules
 - A write is stray unless both layouts give its setting the same bits and type. Even then, a copy is
@@ -54,7 +55,10 @@
 - A record only shows a value if all of its bits are inside the record. So a setting that runs past the
   end only ended as first shown if its last edit's `new` says so.
 - The names that can't be saved are `.partial-tree-` followed by digits, or by `of-` and anything, in
-  capitals or not. A record that's also skipped for another reason is listed with that one.
+  capitals or not.
+- A record whose name can't be saved or listed, and that's also skipped for another reason, is listed with
+  that one. Its bytes are spelled out all the same, in measured.csv too. A backslash in a name is left as it is.
+- A log or a sheet has to be UTF-8, so one that names a record in Latin-1 refuses the run.
 - A name that only the disk of `--out` refuses, such as `one` beside `ONE` on a disk that ignores case,
   isn't skipped. Nothing is saved, the exit code is 3 and the message names the record.
 - The whole run is refused for overlapping fields, an unknown column, setting or record in the log, a

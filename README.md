@@ -142,9 +142,12 @@ another field, even one that was meant to be its copy.
 | undeclared.csv | each run of bytes in which a stray write reached a bit that no real field declares, as decimal offsets |
 | unmatched.csv | each edited setting that has no real field of exactly that name, and the value that its last edit would have given it under the real layout. That's empty if there's none, or if any bit of it is undetermined |
 | unchanged.csv | each setting that ended as first shown, and that value in the wrong layout's type |
-| skipped.csv | each record that has the wrong size, isn't a file, contradicts the log or has a name that can't be saved. It gets no repaired copy |
+| skipped.csv | each record that has the wrong size, isn't a file, contradicts the log or has a name that can't be saved or listed. It gets no repaired copy |
 | measured.csv | each different value that was given for a field, and its outcome |
 | ready.csv | each record that's ready to load: it isn't skipped, has no row in remeasure.csv, undeclared.csv or unchanged.csv, and has no missed edit left unwritten. A row in unmatched.csv doesn't hold it back |
+
+A name can't be listed if it isn't UTF-8, or has one of the private characters U+10FE80 to U+10FEFF.
+skipped.csv spells out each such byte, as in `M\xfcller`. Rename the file, in the log too, and run again.
 
 The results get the usual permissions of new files, even if the records were private. CSV cells are
 exact and aren't escaped for a spreadsheet, which may round a number of over 15 digits, or run a name
@@ -179,7 +182,7 @@ layouts disagree on its setting's place or type, or if it copies a misplaced val
 - A field that no stray write reached keeps its bits, and so does every gap between fields. With
   `--apply-missed`, such a field can change only if the log has an edit of its setting.
 - A record of the right size that could be read is skipped if it contradicts the log, so that it has no
-  past, or if its name can't be saved, and only then. Which names those are is only tested.
+  past, or if its name can't be saved or listed, and only then. Which names those are is only tested.
 
 **Listing the damage**
 - Without `--apply-missed`, a field is called recoverable, lost or measured if a stray write reached
@@ -212,6 +215,7 @@ layouts disagree on its setting's place or type, or if it copies a misplaced val
 - Missed edits are applied only if `--apply-missed` was given.
 - If the run finishes, every record that was found has been skipped, or handed over to be saved just as it
   was repaired and under its own name. It's only skipped if its repair was refused.
+- The name that a repaired record is reported under has exactly the bytes of its file's name.
 - The command only writes by saving a new folder, after finding that `--out` isn't inside the records'
   folder.
 

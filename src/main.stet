@@ -100,10 +100,12 @@ fn repair_record(given: Inputs, name: Str, apply_missed: Bool, edit report: Repo
       }
   }
 
-  // A record that could be read is skipped if it contradicts the log or its name can't be saved,
-  // and only then.
+  // A record that could be read is skipped if it contradicts the log or its name can't be saved
+  // or listed, and only then.
   claim every Inputs.read_record(_, _) returned damaged {
-    if can_be_saved(name) and any past: Past { past.explains(damaged, given.edits_of(name)) } {
+    if can_be_saved(name)
+        and can_be_listed(name)
+        and any past: Past { past.explains(damaged, given.edits_of(name)) } {
       succeeds
     } else {
       fails Skipped
@@ -207,6 +209,7 @@ fn repair_record(given: Inputs, name: Str, apply_missed: Bool, edit report: Repo
   }
 
   if not can_be_saved(name) { fail Skipped { reason: "its name can't be saved" } }
+  if not can_be_listed(name) { fail Skipped { reason: "its name can't be listed" } }
   if apply_missed { triage.apply_missed(edit findings.verdicts) }
   measurements = given.measurements_of(name)
   outcomes = measured.apply(given.layouts.real, measurements, edit findings.verdicts)
@@ -223,6 +226,10 @@ fn can_be_saved(name: Str) -> Bool {
   is_number = not rest.is_empty() and rest.bytes.all(byte => byte.is_digit())
   not is_number and not rest.starts_with("of-")
 }
+
+// In a folder's listing, a private character stands for each byte that isn't UTF-8, and for each
+// byte of such a character. A CSV file would get those characters, and not the bytes.
+fn can_be_listed(name: Str) -> Bool { not system.has_escapes(name) }
 
 fn save_record(edit tree: TreeWriter, name: Str, repaired: [u8]) {
   proved require can_be_saved(name)

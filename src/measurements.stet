@@ -6,6 +6,7 @@
 //
 // Any other columns are ignored too.
 import csv
+import system
 import ./layout { Layout }
 import ./mistake { Mistake }
 
@@ -90,9 +91,9 @@ fn Measurements.add_row(
     fail csv.ParseError { line: reader.line, kind: :wrong_cell_count }
   }
 
-  // As in the log, the record's name isn't trimmed.
-  (record, name, text) =
-    (row[columns.record][..], row[columns.field].trim(), row[columns.measured].trim())
+  // As in the log, the record's name isn't trimmed, and takes the form that a listing has.
+  record = system.decode_file_name(row[columns.record])
+  (name, text) = (row[columns.field].trim(), row[columns.measured].trim())
   if text.is_empty() { return }
   if not records.has(record) { fail mistake(reader, "there's no record \"{record}\"") }
   index = real.find(name) else fail mistake(reader, "the real layout has no field \"{name}\"")
