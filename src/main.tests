@@ -136,6 +136,30 @@ test "undeclared bytes that were hit are listed, and left as they were found" wi
   )
 }
 
+test "an edited range that the real field can't hold is given as the reason" with scenarios {
+  with_files(
+    "size 2\ngain 0 u8\ndark 1 u8\n",
+    "size 3\ngain 1 u16be\n",
+    "record,setting\none,gain\n",
+    [("fleet/one", "AB")],
+    () => {
+      expect run_command(repair) == CommandResult {
+        stdout: """
+          1 record: 1 field untouched, 0 recoverable, 1 lost
+          2 values to measure again, in remeasure.csv
+          0 records ready to load, in ready.csv
+
+          """,
+      }
+
+      expect lines_of("out/remeasure.csv")[1..] == [
+        "one,gain,the edited value doesn't fit the real field,65,65,16896,17151",
+        "one,dark,overwritten,0,255,,",
+      ]
+    },
+  )
+}
+
 test "an edit of a setting that's spelled differently is listed" with scenarios {
   with_files(
     "size 2\ngain 0 u8\ndark 1 u8\n",

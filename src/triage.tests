@@ -100,6 +100,23 @@ test "a value that ran off the end is lost unless it was logged" {
   expect Case { ..cut, log: "a,,515," }.outcome() == Outcome { verdicts: ["515"], repaired: [2, 3] }
 }
 
+test "a value that's partly lost doesn't fit if nothing in its range does" {
+  (real, wrong, kept, verdict) = each(
+    ("u8", "u16be", u8(0), "edit_lost was 7..7 edited 0..255"),
+    ("u8", "u16be", u8(1), "edit_does_not_fit was 7..7 edited 256..511"),
+    ("u8", "i16be", u8(0xff), "edit_does_not_fit was 7..7 edited -256..-1"),
+    ("i8", "i16be", u8(0xff), "edit_lost was 7..7 edited -256..-1"),
+    ("i8", "i16be", u8(0xfe), "edit_does_not_fit was 7..7 edited -512..-257"),
+    ("u8", "u16le", u8(255), "edit_lost was 7..7 edited 255..65535"),
+    ("i8", "u16le", u8(128), "edit_does_not_fit was 7..7 edited 128..65408"),
+    ("u8 bits 0-2", "i16le", u8(9), "edit_lost was 7..7 edited -32759..32521"),
+    ("bytes 1", "u16be", u8(0), "edit_does_not_fit edited 0..255"),
+    ("u8", "bytes 2", u8(1), "edit_lost was 7..7"),
+  )
+  cut = Case { real: "a 0 {real}", wrong: "a 1 {wrong}", log: "a,,,", damaged: [7, kept] }
+  expect cut.outcome().verdicts == ["missed {verdict}"]
+}
+
 test "a copy from a setting that the model lacks is lost, unless someone had entered it" {
   copied = Case { real: "a 0 u8", wrong: "a 0 u8; x 1 u8", log: "a,,,x", damaged: [4, 4] }
   expect copied.outcome().verdicts == ["no_such_source was 0..255"]
