@@ -140,6 +140,11 @@ fn check_field(slot: Slot, histories: [History], verdict: Verdict, repaired: Int
       expect not (right is some(number) and slot.holds(number))
       expect loss.original == originals
       expect (if loss.reason is :overwritten { loss.original } else { loss.edited }) == rights
+      if loss.edited is some(range) {
+        numbers = List.filled_by(1 << slot.width, bits => slot.number(bits))
+        expect (loss.reason is :edit_does_not_fit)
+          == numbers.all(number => not range.low <= number <= range.high)
+      }
     }
   }
 }

@@ -9,9 +9,9 @@ import ./past { Past }
 import ./replay { Contradiction }
 import ./report { Report }
 import ./triage {
-  ended_as_first_shown, is_reached, is_right_or_listed, is_right_or_unknowable, lists_hit_bytes,
-  lists_unchanged, lists_unmatched, mentions_all_damage, never_passes_for_calibration,
-  spares_the_rest,
+  ended_as_first_shown, explains_range, is_reached, is_right_or_listed, is_right_or_unknowable,
+  lists_hit_bytes, lists_unchanged, lists_unmatched, mentions_all_damage,
+  never_passes_for_calibration, spares_the_rest,
 }
 
 // Works out which settings survived after records were edited with the wrong layout, and repairs
@@ -122,6 +122,15 @@ fn repair_record(given: Inputs, name: Str, apply_missed: Bool, edit report: Repo
         findings.verdicts[index] is not :missed(_)
       } else {
         findings.verdicts[index] is not :damaged(_) | :measured(_)
+      }
+    }
+  }
+
+  // Nobody is given an edited range that its field can't hold, without being told so.
+  claim before Report.add(_, _, _, findings) {
+    every index, field in given.layouts.real.fields {
+      if findings.verdicts[index] is :damaged(:measure(loss)) | :missed(:measure(loss)) {
+        explains_range(loss, field)
       }
     }
   }

@@ -59,6 +59,14 @@ pub spec fn is_sound(remedy: Remedy, past: Past, field: Field, right: Value?) ->
   }
 }
 
+// Whether an edited range that the field can hold nothing of comes with the reason that it doesn't
+// fit.
+pub spec fn explains_range(loss: Loss, field: Field) -> Bool {
+  if loss.edited is some(range) {
+    has_value_in(field.format, range) or loss.reason is :edit_does_not_fit
+  }
+}
+
 // Whether there are two values, and they aren't the same.
 spec fn differ(first: Value?, second: Value?) -> Bool {
   first is some(a) and second is some(b) and not is_same_value(a.bits, a.kind, b.bits, b.kind)

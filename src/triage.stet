@@ -9,7 +9,7 @@ import ./layout { Field, Layout }
 import ./past { Past }
 import ./replay { Replay }
 import ./span { Span, are_apart, get_bit, have_same_places, set_bit }
-import ./value { Format, Kind, Range, fits, includes, is_same_value, matches }
+import ./value { Format, Kind, Range, fits, has_value_in, includes, is_same_value, matches }
 
 pub type Layouts {
   pub readonly real: Layout,

@@ -47,6 +47,13 @@ pub spec fn fits(bits: [Bool], kind: Kind, format: Format) -> Bool {
   }
 }
 
+// Whether some value in a format is a number in this range.
+pub spec fn has_value_in(format: Format, range: Range) -> Bool {
+  format.kind is not :bytes and any bits: List<Bool> {
+    bits.size == format.width and includes(range, bits, format.kind)
+  }
+}
+
 // Returns the value, if every one of its bits is known.
 pub fn determined(partial: [Bool?]) -> List<Bool>? {
   claim (result is none) == any bit in partial { bit is none }

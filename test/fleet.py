@@ -212,13 +212,22 @@ def check_loss(row, field, right, real, original, edits, evidence):
         assert all(is_possible(origin, end) for end in others), row
         return others
 
+    def is_misfit():
+        """Whether nothing in the edited range fits, or for bytes, whether the value is known."""
+        if origin.field.kind == "bytes":
+            return not any(is_possible(origin, other) for other in origin.field.neighbors(right))
+        if field.kind == "bytes":
+            return True
+        least = -(1 << field.width - 1) if field.kind == "i" else 0
+        return int(row["edited_high"]) < least or int(row["edited_low"]) >= least + 2**field.width
+
     own, origin = Origin(field, None), origin_of(field.name, real, edits)
     other_originals = check_range("original", own, field.get(original))
     other_edits = check_range("edited", None if origin == own else origin, right)
     if origin is None:
         assert row["reason"] == NO_SUCH_SOURCE, row
-    elif row["reason"] == DOES_NOT_FIT:
-        assert not field.can_hold(right) and not other_edits, row
+    elif origin != own and is_misfit():
+        assert row["reason"] == DOES_NOT_FIT and not field.can_hold(right), row
     else:
         assert row["reason"] == (OVERWRITTEN if origin == own else EDIT_LOST), row
         if origin.field.kind == "bytes":
