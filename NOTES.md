@@ -39,6 +39,8 @@
 - What's written past the end of a record is dropped, and what's read there could be anything.
 - A recovered number is converted to the real field's width, sign and byte order. If it doesn't fit,
   it's listed to be measured again. Bytes only fit a `bytes` field of the same length.
+- No number fits a `bytes` field, so its edited range never does. A value that was edited as bytes has no
+  range, so if part of it is lost, the reason is that it didn't survive, whatever the real field's type.
 - A field that was both edited and damaged is recovered with the edited value or not at all, and never
   with its old one.
 - A copy from a setting that the real layout lacks has no right value, unless an earlier edit gave that

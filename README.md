@@ -138,7 +138,7 @@ another field, even one that was meant to be its copy.
 | records/ | the repaired records. A lost field holds its safe value, or with none is left as it was found. Either way, it's wrong until it's measured |
 | fields.csv | `untouched`, `recoverable`, `lost` or `measured`, for each field of each record |
 | recovered.csv | each recovered value, what the field held, and whether the value was written |
-| remeasure.csv | each value to measure again, and why. A number has the range of its original value, and of the edited value if there was one |
+| remeasure.csv | each value to measure again, and why. A number has the range of its original value, and of the edited value if there was one. If nothing in the edited range fits the real field, the reason says so, and a layout may be mistaken |
 | undeclared.csv | each run of bytes in which a stray write reached a bit that no real field declares, as decimal offsets |
 | unmatched.csv | each edited setting that has no real field of exactly that name, and the value that its last edit would have given it under the real layout. That's empty if there's none, or if any bit of it is undetermined |
 | unchanged.csv | each setting that ended as first shown, and that value in the wrong layout's type |
@@ -188,7 +188,8 @@ layouts disagree on its setting's place or type, or if it copies a misplaced val
 - Without `--apply-missed`, a field is called recoverable, lost or measured if a stray write reached
   it, and only then.
 - The original range of a lost number includes its original value. If an edit was meant to give it
-  another number, there's an edited range too, which includes that number.
+  another number, there's an edited range too, which includes that number. If the field can hold nothing
+  in that range, the reason is that the edited value doesn't fit.
 - Nobody is sent to measure a value that could have been recovered. Either two pasts give it different
   right values, or its right value doesn't fit the real field, or it has none, as when it was copied from
   a setting that the real layout lacks.
@@ -233,7 +234,8 @@ src/measured.stet define their terms.
 - That safe values change no CSV file or exit code, and that the wrong layout's have no effect.
 - Refusing an earlier run's results.
 - Where a field's bits lie, given its offset and byte order. The code and the claims share this.
-- That ranges are as narrow as they can be.
+- That ranges are as narrow as they can be, and that a value isn't said not to fit while some number in its
+  edited range does.
 - That each unmatched or unchanged setting is listed once, in the wrong layout's order.
 - That a record whose edits were all typed back, with each `old` logged, is never changed and called ready.
 - Writing each record's file, turning the findings into the CSV files, the summary and the exit code.

@@ -107,6 +107,14 @@ pub fn triage(layouts: Layouts, damaged: [u8], edits: [Edit]) -> Findings {
     }
   }
 
+  claim if succeeds {
+    every index, field in layouts.real.fields {
+      if result.verdicts[index] is :damaged(:measure(loss)) | :missed(:measure(loss)) {
+        explains_range(loss, field)
+      }
+    }
+  }
+
   // A field is damaged if a stray write reached it, and only then.
   claim if succeeds {
     every index, field in layouts.real.fields {
@@ -380,6 +388,8 @@ fn remedy_for(layouts: Layouts, history: Replay, field: Field, intent: Intent?) 
     }
   }
 
+  claim if result is :measure(loss) { explains_range(loss, field) }
+
   original = original_value(history, field)
   meant = intent else {
     bits = value.determined(original.bits) else return measure(:overwritten, original, none)
@@ -388,7 +398,12 @@ fn remedy_for(layouts: Layouts, history: Replay, field: Field, intent: Intent?) 
 
   edited =
     intended_value(layouts, history, meant) else return measure(:no_such_source, original, none)
-  bits = value.determined(edited.bits) else return measure(:edit_lost, original, edited.range())
+  bits = value.determined(edited.bits) else {
+    range = edited.range()
+    is_misfit = range is some(ends) and not field.format.can_hold_any(ends)
+    return measure(if is_misfit { :edit_does_not_fit } else { :edit_lost }, original, range)
+  }
+
   converted = edited.format.convert(bits, field.format)
     else return measure(:edit_does_not_fit, original, edited.range())
   :recovered(converted)

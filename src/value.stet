@@ -98,6 +98,24 @@ pub fn Format.is_within(self, bits: [Bool], range: Range?) -> Bool {
   ends.low <= @number(bits) <= ends.high
 }
 
+pub fn Format.can_hold_any(self, range: Range) -> Bool {
+  claim result == has_value_in(self, range)
+
+  if @kind is :bytes or range.low > range.high { return false }
+
+  // A format's numbers run on both ways from 0, so if any of these fits, the one nearest to 0 does.
+  nearest = i128(0).clamp(range.low, range.high)
+  prove every bits: List<Bool> {
+    if bits.size == @width and includes(range, bits, @kind) {
+      number_of(low_bits(nearest, @width), @kind) == nearest
+    }
+  } by {
+    fits_nearer_to_zero(bits, @kind, nearest)
+  }
+
+  @encode(nearest) is not none
+}
+
 // Returns the same value in another format, or none if that format can't hold it.
 pub fn Format.convert(self, bits: [Bool], to: Format) -> List<Bool>? {
   require bits.size == @width
@@ -167,6 +185,25 @@ proof fn grows_with_each_bit(low: [Bool], high: [Bool], kind: Kind) {
   claim number_of(low, kind) <= number_of(high, kind)
 
   if low.size > 0 { grows_with_each_bit(low[1..], high[1..], kind) }
+}
+
+// The lowest bits of a number, in two's complement.
+spec fn low_bits(number: Int, count: Size) -> [Bool] {
+  claim result.size == count
+
+  if count == 0 {
+    []
+  } else {
+    [number.floor_mod(2) == 1] + low_bits(number.floor_div(2), count - 1)
+  }
+}
+
+// A number that's between 0 and another one fits in as many bits as that does.
+proof fn fits_nearer_to_zero(bits: [Bool], kind: Kind, number: Int) {
+  require 0 <= number <= number_of(bits, kind) or number_of(bits, kind) <= number <= 0
+  claim number_of(low_bits(number, bits.size), kind) == number
+
+  if bits.size > 1 { fits_nearer_to_zero(bits[1..], kind, number.floor_div(2)) }
 }
 
 // A number's binary digits are the bits that stand for it.
