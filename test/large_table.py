@@ -43,3 +43,29 @@ edits = [("table", old, new, "") for old, new in zip(values, values[1:])]
 code, out = run("agreed", layout, layout, edits, values[-1])
 assert code == 0 and rows_of(out / "fields.csv") == ["one,untouched"]
 assert rows_of(out / "ready.csv") == ["one"] and (out / "records/one").read_bytes() == values[-1]
+
+# Either logged value alone says what each edit entered.
+for name, rows in [
+    ("old-only", [("table", old, None, "") for _, old, _, _ in edits]),
+    ("new-only", [("table", None, new, "") for _, _, new, _ in edits]),
+]:
+    code, out = run(name, layout, layout, rows, values[-1])
+    assert code == 0 and rows_of(out / "ready.csv") == ["one"], name
+
+# The utility's table starts a byte late, so it runs past the end, and is put back from the log.
+shifted = f"size {SIZE + 1}\ntable 1 bytes {SIZE}\n"
+code, out = run("shifted", layout, shifted, edits, b"\0" + values[-1][:-1])
+assert code == 0 and (out / "records/one").read_bytes() == values[-1]
+
+# Copies bring nothing in, so all of their logged values are about the same bits.
+pair = f"size {2 * SIZE}\ntable 0 bytes {SIZE}\nspare {SIZE} bytes {SIZE}\n"
+copies = [("spare", values[0], values[0], "table")] * EDITS
+code, out = run("copied", pair, pair, copies, values[0] * 2)
+assert code == 0 and rows_of(out / "ready.csv") == ["one"]
+
+# The first line that doesn't fit is the one named, though a later one doesn't either.
+for step in 70, 75:
+    edits[step] = ("table", values[step][:-1] + bytes([values[step][-1] ^ 0x80]), None, "")
+code, out = run("contradicted", layout, layout, edits, values[-1])
+assert code == 1
+assert rows_of(out / "skipped.csv") == ["one,line 72 of the log contradicts it or an earlier line"]
