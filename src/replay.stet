@@ -2,7 +2,7 @@
 // traced to its origin. The record and the logged values then say what some of those origins were.
 //
 // Only the places that were written are stored, so the work doesn't grow with the record's size.
-part proofs/possible
+part learned, proofs/possible
 
 import ./edit_log { Edit }
 import ./past { Past }
@@ -31,9 +31,9 @@ type Trace { size: Size, written: Map<Size, Origin> = Map() }
 // The log's line says that the bit from this origin had this value.
 data Clue { origin: Origin, is_set: Bool, line: Size }
 
-pub type Replay { damaged: [u8], trace: Trace, learned: Map<Origin, Bool> = Map() }
-  claim every origin, _ in @learned {
-    if origin is :original(place) { @trace.written.has(place) }
+pub type Replay { damaged: [u8], trace: Trace, learned: Learned = Learned {} }
+  claim every place: Size {
+    if @learned.get(:original(place)) is not none { @trace.written.has(place) }
   }
 
 pub fn replay(damaged: [u8], edits: [Edit]) -> Replay fails Contradiction {
@@ -158,7 +158,7 @@ fn Replay.learn(edit self, origin: Origin, is_set: Bool, line: Size?) {
   if @value(origin) is some(known) {
     if known != is_set { fail Contradiction { line } }
   } else {
-    @learned[origin] = is_set
+    @learned.put(origin, is_set)
   }
 }
 
@@ -272,7 +272,9 @@ spec fn Trace.shows(self, damaged: [u8], past: Past) -> Bool {
 
 // Whether every bit that's taken as known had that value.
 pub spec fn Replay.is_true_of(self, past: Past) -> Bool {
-  (every origin, is_set in @learned { is_set == bit_from(origin, past) })
+  (every origin: Origin {
+    if @learned.get(origin) is some(is_set) { is_set == bit_from(origin, past) }
+  })
     and (every place in 0..8 * @damaged.size {
       @trace.written.has(place) or get_bit(@damaged, place) == past.original.has(place)
     })

@@ -27,8 +27,33 @@ spec fn starting_as(record: [u8], count: Size) -> Past {
   with_bit(starting_as(record, count - 1), :original(count - 1), get_bit(record, count - 1))
 }
 
+// Lists every origin that was learned, up to some number of edits, and may list others too.
+spec fn Learned.origins(self, steps: Size) -> [Origin] {
+  require steps <= @entered.size
+  claim every origin: Origin {
+    if @get(origin) is not none and not (origin is :entered(step, _) and step >= steps) {
+      result.has(origin)
+    }
+  }
+
+  if steps == 0 { return @original.keys().map(place => Origin.original(place)) }
+  latest = range_list(0, @entered[steps - 1].size).map(bit => Origin.entered(steps - 1, bit))
+  earlier = @origins(steps - 1)
+  prove every origin: Origin {
+    if @get(origin) is not none and origin is :entered(step, bit) and step == steps - 1 {
+      bit < latest.size and latest[bit] == origin and latest.has(origin)
+    }
+  }
+
+  prove every origin: Origin {
+    if earlier.has(origin) or latest.has(origin) { (earlier + latest).has(origin) }
+  }
+
+  earlier + latest
+}
+
 // The same past, except that these origins have the values that were learned for them.
-spec fn with_learned(past: Past, learned: Map<Origin, Bool>, origins: [Origin]) -> Past {
+spec fn with_learned(past: Past, learned: Learned, origins: [Origin]) -> Past {
   claim every origin: Origin {
     bit_from(origin, result)
       == if origins.has(origin) { learned.get(origin) == true } else { bit_from(origin, past) }
@@ -46,7 +71,8 @@ pub proof fn has_a_past(history: Replay) {
   claim any past: Past { history.is_true_of(past) }
 
   as_found = starting_as(history.damaged, 8 * history.damaged.size)
-  past = with_learned(as_found, history.learned, history.learned.keys())
+  past =
+    with_learned(as_found, history.learned, history.learned.origins(history.learned.entered.size))
   prove every place in 0..8 * history.damaged.size {
     history.trace.written.has(place)
       or bit_from(:original(place), past) == get_bit(history.damaged, place)
@@ -56,7 +82,7 @@ pub proof fn has_a_past(history: Replay) {
 }
 
 spec fn Replay.is_unknown(self, origin: Origin) -> Bool {
-  not @learned.has(origin) and if origin is :original(place) { @trace.written.has(place) }
+  @learned.get(origin) is none and if origin is :original(place) { @trace.written.has(place) }
 }
 
 // The same past with one bit changed. Nothing rules that out if the bit isn't known.
