@@ -158,8 +158,9 @@ measured value wasn't written, 2 if the input can't be used, and 3 if the result
 If they were saved but the summary can't be printed, it's 101, or 141 for a closed pipe.
 
 100,000 records of 256 bytes, with about a million edits, took 12 seconds and 450 MB. Each bit
-that's written is traced, so one edit of a 1 MB `bytes` field takes 3 seconds and 750 MB. Sheets with
-1.6 million rows added 3 seconds and 300 MB to that fleet.
+that's written is traced, so one edit of a 1 MB `bytes` field takes a second or two and 800 MB.
+80 edits of a 64 KB field in one record, each with its `old` and `new`, take 2 seconds and 300 MB. Sheets
+with 1.6 million rows added 3 seconds and 300 MB to the large fleet.
 
 ## What's proved
 The proofs are about each record's repaired bits and the findings on it, before they're written to
@@ -248,7 +249,8 @@ or nearly agree, and checks the built program's files with and without `--apply-
 value is lost, it shows a second history with the same record and log, and one for each end of a
 range. It then runs each fleet with sheets, checks that nothing else changes, and compares the ready
 records with the truth. Last, it repeats each run with safe values, and checks that only the lost
-fields and one line of the summary change.
+fields and one line of the summary change. test/large_table.py checks that 80 logged edits of a 64 KB
+table take less than 1 GB.
 
 Indexes and sums that aren't proved safe are checked as the program runs, and so is its limit of
 writing only to `--out`. The proofs say nothing of a run that such a check stops.

@@ -14,6 +14,22 @@ pub type Origin =
   // A bit that an edit brought in: someone entered it, or it was copied from past the record's end.
   | entered(step: Size, bit: Size)
 
+// Returns the origin that's some bits further on, in the record or in the same entered value.
+fn Origin.after(self, count: Size) -> Origin {
+  require @position() + count <= Size.largest()
+
+  match self {
+    :original(place) => :original(place + count)
+    :entered(step, bit) => :entered(step, bit + count)
+  }
+}
+
+fn Origin.position(self) -> Size {
+  match self {
+    :original(position) | :entered(_, position) => position
+  }
+}
+
 // No history of the record explains both it and the log. `line` is the line of the log whose value
 // doesn't fit, or none if the record's own bytes show that a logged copy wasn't made.
 pub data Contradiction { line: Size? }
@@ -28,8 +44,10 @@ pub Contradiction is Shown {
 // Where each bit of a record has come from. What's written past the record's end is dropped.
 type Trace { size: Size, written: Map<Size, Origin> = Map() }
 
-// The log's line says that the bit from this origin had this value.
-data Clue { origin: Origin, is_set: Bool, line: Size }
+// The log's line says that the bits from the origin `first` on had these values. Clues are kept
+// until the last edit has been traced, so one for each bit would take too much memory.
+data Clue { first: Origin, bits: List<Bool>, line: Size }
+  where first.position() + bits.size <= Size.largest()
 
 pub type Replay { damaged: [u8], trace: Trace, learned: Learned = Learned {} }
   claim every place: Size {
@@ -94,7 +112,7 @@ pub fn replay(damaged: [u8], edits: [Edit]) -> Replay fails Contradiction {
       if history.is_true_of(past) { trace.shows(damaged, past) and are_true(clues[..done], past) }
     }
 
-    history.learn(clue.origin, clue.is_set, clue.line)
+    history.learn_clue(clue)
   }
 
   history
@@ -162,6 +180,31 @@ fn Replay.learn(edit self, origin: Origin, is_set: Bool, line: Size?) {
   }
 }
 
+fn Replay.learn_clue(edit self, clue: Clue) {
+  claim every past: Past {
+    if (old self).is_true_of(past) and is_true(clue, past) { succeeds and @is_true_of(past) }
+  }
+
+  claim every past: Past {
+    if succeeds and @is_true_of(past) { (old self).is_true_of(past) and is_true(clue, past) }
+  }
+
+  for done, is_set in clue.bits {
+    invariant every past: Past {
+      if (old self).is_true_of(past) and is_true(clue, past) { @is_true_of(past) }
+    }
+
+    invariant every past: Past {
+      if @is_true_of(past) {
+        (old self).is_true_of(past)
+          and every bit in 0..done { clue.bits[bit] == bit_from(clue.first.after(bit), past) }
+      }
+    }
+
+    @learn(clue.first.after(done), is_set, clue.line)
+  }
+}
+
 fn Trace.origin(self, place: Size) -> Origin { @written.get(place) else :original(place) }
 
 // Returns the origin of one bit of the value that an edit is about to write.
@@ -199,16 +242,51 @@ fn Trace.add_clues(self, edits: [Edit], step: Size, edit clues: List<Clue>) {
   }
 
   change = edits[step]
-  line = change.line
-  for bit in 0..change.target.span.width {
-    place = change.target.span.place_of(bit)
-    if change.old_value is some(bits) and place < @size {
-      clues.push(Clue { origin: @origin(place), is_set: bits[bit], line })
-    }
+  target = change.target.span
+  if change.old_value is some(bits) {
+    for bit in 0..target.width {
+      invariant every past: Past {
+        are_true(clues, past)
+          == (are_true(old clues, past) and every done in 0..bit {
+            if target.place_of(done) < @size {
+              bits[done] == bit_from(@origin(target.place_of(done)), past)
+            }
+          })
+      }
 
-    if change.new_value is some(bits) {
-      clues.push(Clue { origin: @incoming(edits, step, bit), is_set: bits[bit], line })
+      place = target.place_of(bit)
+      if place < @size { add_clue(edit clues, @origin(place), bits[bit], change.line) }
     }
+  }
+
+  spec earlier = clues
+  if change.new_value is some(bits) {
+    for bit in 0..target.width {
+      invariant every past: Past {
+        if @tracks(past, edits, step) {
+          are_true(clues, past)
+            == (are_true(earlier, past)
+              and every done in 0..bit { bits[done] == past.wrote(@size, edits, step, done) })
+        }
+      }
+
+      add_clue(edit clues, @incoming(edits, step, bit), bits[bit], change.line)
+    }
+  }
+}
+
+// Adds one bit's value, to the last clue if it follows on from that.
+fn add_clue(edit clues: List<Clue>, origin: Origin, is_set: Bool, line: Size) {
+  claim every past: Past {
+    are_true(clues, past) == (are_true(old clues, past) and is_set == bit_from(origin, past))
+  }
+
+  if edit clues.last() is some(clue)
+      and clue.line == line
+      and clue.first.after(clue.bits.size) == origin {
+    clue.bits.push(is_set)
+  } else {
+    clues.push(Clue { first: origin, bits: [is_set], line })
   }
 }
 
@@ -254,8 +332,12 @@ spec fn bit_from(origin: Origin, past: Past) -> Bool {
   }
 }
 
+spec fn is_true(clue: Clue, past: Past) -> Bool {
+  every bit, is_set in clue.bits { is_set == bit_from(clue.first.after(bit), past) }
+}
+
 spec fn are_true(clues: [Clue], past: Past) -> Bool {
-  every clue in clues { clue.is_set == bit_from(clue.origin, past) }
+  every clue in clues { is_true(clue, past) }
 }
 
 // Whether the origins give the record as it was after some number of edits.
