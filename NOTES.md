@@ -1,11 +1,7 @@
 # Notes
 
 ## Open questions
-- Should a field that no stray write reached get its safe value without `--apply-missed`? remeasure.csv
-  lists such a field if an edit missed it and can't be recovered. The ticket for safe values gives one
-  to every listed field, but doesn't name rule 2, which keeps this one the same. So rule 2 wins: the
-  field keeps its own value, and the summary doesn't count it. With `--apply-missed` it's lost, and
-  gets its safe value.
+None.
 
 ## Rules that must always hold
 1. A value is called recovered only when every one of its bits is determined, and then it's the value
@@ -71,5 +67,6 @@
   header refuses the run, since there's no telling which cell is which. Ignored columns may share a name.
 - A value for a skipped record still has to be one that its field can hold.
 - All of a field's values have the same outcome. A later file doesn't overrule an earlier one.
+- The summary doesn't count a safe value that's withheld because no stray write reached its field.
 - A lost field whose measured values conflict is still lost, so it gets its safe value.
 - A layout's size is below 4 GiB, and its lines may end in LF, CR LF or CR.
