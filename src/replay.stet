@@ -194,13 +194,6 @@ fn Replay.learn_clue(edit self, clue: Clue) {
       if (old self).is_true_of(past) and is_true(clue, past) { @is_true_of(past) }
     }
 
-    invariant every past: Past {
-      if @is_true_of(past) {
-        (old self).is_true_of(past)
-          and every bit in 0..done { clue.bits[bit] == bit_from(clue.first.after(bit), past) }
-      }
-    }
-
     @learn(clue.first.after(done), is_set, clue.line)
   }
 }
