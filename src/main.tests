@@ -10,44 +10,40 @@ import server/scenarios {
 const sources = "--real real --wrong wrong --log log.csv"
 const given = "{sources} fleet"
 const repair = "{given} --out out"
+const measure = "{repair} --measured sheet.csv"
+const sheet_header = "record,field,measured\n"
 
-// The utility has gain and lamp in each other's places. It edited both in `one`, and gain in `two`.
-fn with_fleet(scene: fn()) {
-  scenarios.run(
-    main,
-    autostart: false,
-    files: [
-      ("real", "size 3\ngain 0 u8\nlamp 1 u16le"),
-      ("wrong", "size 3\nlamp 0 u8\ngain 1 u8"),
-      ("log.csv", "record,setting\none,gain\ntwo,gain\none,lamp\n"),
-      ("fleet/one", "\u{7}\u{9}\u{1}"),
-      ("fleet/two", "\u{3}\u{4}\u{1}"),
-      ("fleet/unedited", "abc"),
-    ],
-    scene,
-  )
-}
-
-// A machine with the two layouts, the log and these records.
-fn with_files(real: Str, wrong: Str, log: Str, records: [(Str, Str)], scene: fn()) {
+// A machine with the two layouts, the log and these other files, each a path and its contents.
+fn with_files(real: Str, wrong: Str, log: Str, files: [(Str, Str)], scene: fn()) {
   scenarios.run(
     main,
     autostart: false,
     files: [("real", real), ("wrong", wrong), ("log.csv", log)],
     () => {
-      for (path, contents) in records { write_file(path, contents) }
+      for (path, contents) in files { write_file(path, contents) }
       scene()
     },
   )
 }
 
+// The utility has gain and lamp in each other's places. It edited both in `one`, and gain in `two`.
+fn with_fleet(scene: fn()) {
+  with_files(
+    "size 3\ngain 0 u8\nlamp 1 u16le",
+    "size 3\nlamp 0 u8\ngain 1 u8",
+    "record,setting\none,gain\ntwo,gain\none,lamp\n",
+    [("fleet/one", "\u{7}\u{9}\u{1}"), ("fleet/two", "\u{3}\u{4}\u{1}"), ("fleet/unedited", "abc")],
+    scene,
+  )
+}
+
 // The utility has gain and dark in each other's places, and edited both in the record `one`.
-fn with_swap(records: [(Str, Str)], scene: fn()) {
+fn with_swap(files: [(Str, Str)], scene: fn()) {
   with_files(
     "size 2\ngain 0 u8\ndark 1 u8\n",
     "size 2\ngain 1 u8\ndark 0 u8\n",
     "record,setting\none,gain\none,dark\n",
-    records,
+    files,
     scene,
   )
 }
@@ -60,6 +56,17 @@ const swap_counts = """
 
 const one_ready = "1 record ready to load, in ready.csv\n"
 const swap_summary = swap_counts + one_ready
+
+// The utility's gain is the low byte of focus, and it edited that in the records that `log` names.
+fn with_lost_focus(log: Str, files: [(Str, Str)], scene: fn()) {
+  with_files(
+    "size 3\ngain 0 u8\nfocus 1 u16be\n",
+    "size 3\ngain 2 u8\n",
+    "record,setting\n{log}",
+    files,
+    scene,
+  )
+}
 
 fn lines_of(path: Str) -> List<Text> {
   (read_file(path) else panic("{path} is missing")).lines().map(line => copy line)
@@ -644,20 +651,6 @@ test "results are recognized even if they lack a record that the log names" with
   })
 }
 
-// The utility's gain is the low byte of focus, and it edited that in the records that `log` names.
-fn with_lost_focus(log: Str, files: [(Str, Str)], scene: fn()) {
-  with_files(
-    "size 3\ngain 0 u8\nfocus 1 u16be\n",
-    "size 3\ngain 2 u8\n",
-    "record,setting\n{log}",
-    files,
-    scene,
-  )
-}
-
-const measure = "{repair} --measured sheet.csv"
-const sheet_header = "record,field,measured\n"
-
 test "remeasure.csv will do as a sheet, once it has a column of measured values" with scenarios {
   sheet = """
     record,field,reason,original_low,original_high,edited_low,edited_high,measured
@@ -869,15 +862,13 @@ test "a skipped record's values are listed in their place, whatever its fault" w
   })
 }
 
-// As in `with_lost_focus`, but both real fields have safe values.
+// The same damage as in `with_lost_focus`, where both real fields have safe values.
 fn with_safe_focus(scene: fn()) {
-  with_files(
-    "size 3\ngain 0 u8 safe 1\nfocus 1 u16be safe 16961\n",
-    "size 3\ngain 2 u8\n",
-    "record,setting\none,gain\nthree,gain\n",
-    [("fleet/one", "ABC"), ("fleet/two", "DEF"), ("fleet/three", "GHI")],
-    scene,
-  )
+  records = [("fleet/one", "ABC"), ("fleet/two", "DEF"), ("fleet/three", "GHI")]
+  with_lost_focus("one,gain\nthree,gain\n", records, () => {
+    write_file("real", "size 3\ngain 0 u8 safe 1\nfocus 1 u16be safe 16961\n")
+    scene()
+  })
 }
 
 test "a bad safe value in either layout stops the run" with scenarios {
