@@ -7,14 +7,14 @@ import server/scenarios {
   run_command, write_file,
 }
 
-const sources = "--real real --wrong wrong --log log.csv"
-const given = "{sources} fleet"
-const repair = "{given} --out out"
-const measure = "{repair} --measured sheet.csv"
-const sheet_header = "record,field,measured\n"
+pub const sources = "--real real --wrong wrong --log log.csv"
+pub const given = "{sources} fleet"
+pub const repair = "{given} --out out"
+pub const measure = "{repair} --measured sheet.csv"
+pub const sheet_header = "record,field,measured\n"
 
 // A machine with the two layouts, the log and these other files, each a path and its contents.
-fn with_files(real: Str, wrong: Str, log: Str, files: [(Str, Str)], scene: fn()) {
+pub fn with_files(real: Str, wrong: Str, log: Str, files: [(Str, Str)], scene: fn()) {
   scenarios.run(
     main,
     autostart: false,
@@ -27,7 +27,7 @@ fn with_files(real: Str, wrong: Str, log: Str, files: [(Str, Str)], scene: fn())
 }
 
 // The utility has gain and lamp in each other's places. It edited both in `one`, and gain in `two`.
-fn with_fleet(scene: fn()) {
+pub fn with_fleet(scene: fn()) {
   with_files(
     "size 3\ngain 0 u8\nlamp 1 u16le",
     "size 3\nlamp 0 u8\ngain 1 u8",
@@ -38,7 +38,7 @@ fn with_fleet(scene: fn()) {
 }
 
 // The utility has gain and dark in each other's places, and edited both in the record `one`.
-fn with_swap(files: [(Str, Str)], scene: fn()) {
+pub fn with_swap(files: [(Str, Str)], scene: fn()) {
   with_files(
     "size 2\ngain 0 u8\ndark 1 u8\n",
     "size 2\ngain 1 u8\ndark 0 u8\n",
@@ -48,17 +48,17 @@ fn with_swap(files: [(Str, Str)], scene: fn()) {
   )
 }
 
-const swap_counts = """
+pub const swap_counts = """
   1 record: 0 fields untouched, 2 recoverable, 0 lost
   0 values to measure again, in remeasure.csv
 
   """
 
-const one_ready = "1 record ready to load, in ready.csv\n"
-const swap_summary = swap_counts + one_ready
+pub const one_ready = "1 record ready to load, in ready.csv\n"
+pub const swap_summary = swap_counts + one_ready
 
 // The utility's gain is the low byte of focus, and it edited that in the records that `log` names.
-fn with_lost_focus(log: Str, files: [(Str, Str)], scene: fn()) {
+pub fn with_lost_focus(log: Str, files: [(Str, Str)], scene: fn()) {
   with_files(
     "size 3\ngain 0 u8\nfocus 1 u16be\n",
     "size 3\ngain 2 u8\n",
@@ -68,263 +68,12 @@ fn with_lost_focus(log: Str, files: [(Str, Str)], scene: fn()) {
   )
 }
 
-fn lines_of(path: Str) -> List<Text> {
+pub fn lines_of(path: Str) -> List<Text> {
   (read_file(path) else panic("{path} is missing")).lines().map(line => copy line)
 }
 
-fn refusal(message: Str) -> CommandResult {
+pub fn refusal(message: Str) -> CommandResult {
   CommandResult { exit_code: 2, stderr: "salvage: {message}\n" }
-}
-
-test "a fleet is repaired, and the damaged records are kept" with scenarios {
-  with_fleet(() => {
-    expect run_command(repair) == CommandResult {
-      stdout: """
-        3 records: 3 fields untouched, 2 recoverable, 1 lost
-        1 value to measure again, in remeasure.csv
-        1 missed edit recovered but not written, in recovered.csv (see --apply-missed)
-        2 records ready to load, in ready.csv
-
-        """,
-    }
-
-    expect read_file_bytes("out/records/one") == [9, 7, 0]
-    expect read_file_bytes("out/records/two") == [3, 4, 1]
-    expect read_file("out/records/unedited") == "abc"
-    expect read_file_bytes("fleet/one") == [7, 9, 1]
-    expect lines_of("out/fields.csv")[1..]
-      == ["one,recoverable,recoverable", "two,untouched,lost", "unedited,untouched,untouched"]
-    expect lines_of("out/recovered.csv")[1..]
-      == ["one,gain,7,9,yes", "one,lamp,265,7,yes", "two,gain,3,4,no"]
-    expect lines_of("out/remeasure.csv")[1..] == ["two,lamp,overwritten,256,511,,"]
-    expect lines_of("out/undeclared.csv") == ["record,first_byte,last_byte"]
-    expect lines_of("out/unmatched.csv") == ["record,setting,value"]
-    expect lines_of("out/unchanged.csv") == ["record,setting,value"]
-    expect lines_of("out/skipped.csv") == ["record,reason"]
-    expect lines_of("out/measured.csv") == ["record,field,value,outcome"]
-    expect lines_of("out/ready.csv") == ["record", "one", "unedited"]
-  })
-}
-
-test "--apply-missed completes an edit that missed its field" with scenarios {
-  with_fleet(() => {
-    expect run_command("{repair} --apply-missed").stdout.lines() == [
-      "3 records: 2 fields untouched, 3 recoverable, 1 lost",
-      "1 value to measure again, in remeasure.csv",
-      "2 records ready to load, in ready.csv",
-    ]
-    expect read_file_bytes("out/records/two") == [4, 4, 1]
-    expect lines_of("out/fields.csv")[2] == "two,recoverable,lost"
-    expect lines_of("out/recovered.csv")[3] == "two,gain,3,4,yes"
-  })
-}
-
-test "undeclared bytes that were hit are listed, and left as they were found" with scenarios {
-  with_files(
-    "size 6\ngain 0 u16le\nflags 3 u8 bits 0-3\n",
-    "size 7\ngain 2 u16le\nflags 5 u16le\n",
-    "record,setting,old,new\none,gain,,\none,flags,,70\n",
-    [("fleet/one", "ABCDEF")],
-    () => {
-      expect run_command(repair) == CommandResult {
-        stdout: """
-          1 record: 1 field untouched, 0 recoverable, 1 lost
-          1 value to measure again, in remeasure.csv
-          1 missed edit recovered but not written, in recovered.csv (see --apply-missed)
-          3 undeclared bytes hit, in undeclared.csv
-          0 records ready to load, in ready.csv
-
-          """,
-      }
-
-      expect lines_of("out/undeclared.csv")[1..] == ["one,2,3", "one,5,5"]
-      expect read_file("out/records/one") == "ABCDEF"
-    },
-  )
-}
-
-test "an edited range that the real field can't hold is given as the reason" with scenarios {
-  with_files(
-    "size 2\ngain 0 u8\ndark 1 u8\n",
-    "size 3\ngain 1 u16be\n",
-    "record,setting\none,gain\n",
-    [("fleet/one", "AB")],
-    () => {
-      expect run_command(repair) == CommandResult {
-        stdout: """
-          1 record: 1 field untouched, 0 recoverable, 1 lost
-          2 values to measure again, in remeasure.csv
-          0 records ready to load, in ready.csv
-
-          """,
-      }
-
-      expect lines_of("out/remeasure.csv")[1..] == [
-        "one,gain,the edited value doesn't fit the real field,65,65,16896,17151",
-        "one,dark,overwritten,0,255,,",
-      ]
-    },
-  )
-}
-
-test "an edit of a setting that's spelled differently is listed" with scenarios {
-  with_files(
-    "size 2\ngain 0 u8\ndark 1 u8\n",
-    "size 2\nGain 1 u8\n",
-    "record,setting,old,new\none,Gain,66,\n",
-    [("fleet/one", "AZ")],
-    () => {
-      expect run_command("{repair} --apply-missed") == CommandResult {
-        stdout: """
-          1 record: 1 field untouched, 1 recoverable, 0 lost
-          0 values to measure again, in remeasure.csv
-          1 edited setting with no real field, in unmatched.csv
-          1 record ready to load, in ready.csv
-
-          """,
-      }
-
-      expect lines_of("out/unmatched.csv")[1..] == ["one,Gain,90"]
-    },
-  )
-}
-
-test "unmatched settings are in the wrong layout's order, and skipped records have none"
-    with scenarios {
-  with_files(
-    "size 4\ngain 0 u8\ndark 1 u8\n",
-    "size 4\nlamp 3 u8\ngain 1 u8\nfan 2 u8\ntilt 0 u8\n",
-    """
-      record,setting,old,new,copied_from
-      one,fan,,88,
-      one,fan,,,
-      one,lamp,,,gain
-      one,tilt,,,
-      two,gain,66,,
-      three,fan,,88,
-
-      """,
-    [("fleet/one", "QBYB"), ("fleet/two", "AZCD"), ("fleet/three", "ABCD")],
-    () => {
-      expect run_command(repair) == CommandResult {
-        exit_code: 1,
-        stdout: """
-          2 records: 2 fields untouched, 1 recoverable, 1 lost
-          1 value to measure again, in remeasure.csv
-          1 missed edit recovered but not written, in recovered.csv (see --apply-missed)
-          2 undeclared bytes hit, in undeclared.csv
-          3 edited settings with no real field, in unmatched.csv
-          1 record skipped, in skipped.csv
-          0 records ready to load, in ready.csv
-
-          """,
-      }
-
-      expect lines_of("out/unmatched.csv")[1..] == ["one,lamp,", "one,fan,89", "one,tilt,81"]
-      expect lines_of("out/undeclared.csv")[1..] == ["one,2,3"]
-    },
-  )
-}
-
-const typed_back = """
-  record,setting,old,new
-  one,gain,66,80
-  one,dark,65,81
-  one,gain,80,66
-  one,dark,81,65
-
-  """
-
-test "a record whose old values were typed back, or saved as shown, isn't ready" with scenarios {
-  with_swap([("fleet/one", "AB")], () => {
-    write_file("log.csv", each(typed_back, "record,setting,old\none,gain,66\none,dark,65\n"))
-    expect run_command(repair) == CommandResult {
-      stdout: swap_counts
-        + "2 edited settings ended as first shown, in unchanged.csv\n"
-        + "0 records ready to load, in ready.csv\n",
-    }
-
-    expect lines_of("out/unchanged.csv") == ["record,setting,value", "one,gain,66", "one,dark,65"]
-    expect lines_of("out/ready.csv") == ["record"]
-    expect read_file("out/records/one") == "BA"
-  })
-}
-
-// These are README.md's two ways on.
-test "a value that was meant needs no new run, and one that wasn't is taken out of the log"
-    with scenarios {
-  with_swap([("fleet/one", "AB")], () => {
-    write_file("log.csv", "record,setting,old\none,gain,66\none,dark,70\n")
-    expect run_command(repair).exit_code == 0 and lines_of("out/ready.csv") == ["record"]
-    expect read_file("out/records/one") == "BA"
-
-    write_file("log.csv", "record,setting,old\none,dark,70\n")
-    expect run_command("{given} --out again --apply-missed").exit_code == 0
-    expect read_file("again/records/one") == "FA" and lines_of("again/ready.csv")[1..] == ["one"]
-  })
-}
-
-test "a value that ran off the record's end is only unchanged if `new` says so" with scenarios {
-  (row, rows) = each(("one,gain,66,66", 1), ("one,gain,66,", 0), ("one,gain,322,66", 0))
-  with_swap([("fleet/one", "AB")], () => {
-    write_file("wrong", "size 3\ngain 1 u16le\n")
-    write_file("log.csv", "record,setting,old,new\n{row}\n")
-    expect run_command(repair).exit_code == 0
-    expect lines_of("out/unchanged.csv")[1..].size == rows
-  })
-}
-
-test "only the first edit's old value counts as first shown" with scenarios {
-  with_swap([("fleet/one", "AB"), ("fleet/two", "CD"), ("fleet/three", "EF")], () => {
-    write_file(
-      "log.csv",
-      "record,setting,old\none,gain,66\ntwo,gain,70\nthree,gain,\nthree,gain,70\n",
-    )
-    expect run_command("{repair} --apply-missed") == CommandResult {
-      stdout: """
-        3 records: 0 fields untouched, 5 recoverable, 1 lost
-        1 value to measure again, in remeasure.csv
-        1 edited setting ended as first shown, in unchanged.csv
-        1 record ready to load, in ready.csv
-
-        """,
-    }
-
-    expect lines_of("out/unchanged.csv")[1..] == ["one,gain,66"]
-    expect lines_of("out/ready.csv")[1..] == ["two"]
-  })
-}
-
-test "agreed, unmatched and copied settings aren't unchanged, nor a skipped record's"
-    with scenarios {
-  with_files(
-    "size 4\ngain 0 u8\ndark 1 u8\nlamp 2 u8\npad 3 u8\n",
-    "size 4\ngain 1 u8\ndark 0 u8\nlamp 2 u8\nfan 3 u8\n",
-    """
-      record,setting,old,new,copied_from
-      one,lamp,67,67,
-      one,fan,68,68,
-      two,gain,67,67,lamp
-      three,gain,90,90,
-
-      """,
-    [("fleet/one", "ABCD"), ("fleet/two", "ACCD"), ("fleet/three", "ABCD")],
-    () => {
-      expect run_command("{repair} --apply-missed") == CommandResult {
-        exit_code: 1,
-        stdout: """
-          2 records: 5 fields untouched, 3 recoverable, 0 lost
-          0 values to measure again, in remeasure.csv
-          1 edited setting with no real field, in unmatched.csv
-          1 record skipped, in skipped.csv
-          2 records ready to load, in ready.csv
-
-          """,
-      }
-
-      expect lines_of("out/unchanged.csv") == ["record,setting,value"]
-    },
-  )
 }
 
 test "a record that's skipped for its name is in neither list" with scenarios {
