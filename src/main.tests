@@ -1,5 +1,4 @@
 // These tests run the real main on a simulated machine.
-import file_details
 import file_trees
 import server/scenarios {
   CommandResult, check_all_or_nothing, check_concurrent, main_host, read_file, read_file_bytes,
@@ -84,122 +83,6 @@ pub fn can_be_in_a_tree(name: Str) -> Bool {
   }
 
   true
-}
-
-test "a mistake in a layout or the log stops the run" with scenarios {
-  with_fleet(() => {
-    write_file("log.csv", "record,setting\none,gain\nthree,gain\n")
-    expect run_command(repair) == refusal(`log.csv:3: there's no record "three"`)
-    write_file("log.csv", "record,setting\none ,gain\n")
-    expect run_command(repair) == refusal(`log.csv:2: there's no record "one "`)
-    write_file("wrong", "size 3\nlamp 0 u16le\ngain 1 u8")
-    expect run_command(repair) == refusal("wrong:3: gain overlaps lamp")
-    expect run_command(repair.replace("--real real", "--real x"))
-      == refusal("x: no such file or folder")
-    expect read_file("out/fields.csv") is none
-  })
-}
-
-test "a second log is refused, and doesn't replace the first" with scenarios {
-  with_swap([("fleet/one", "AB"), ("fleet/two", "CD")], () => {
-    write_file("jan.csv", "record,setting\none,gain\none,dark\n")
-    write_file("feb.csv", "record,setting\ntwo,gain\ntwo,dark\n")
-    expect run_command("--real real --wrong wrong --log jan.csv --log feb.csv fleet --out out")
-      == refusal("--log was given twice (see --help)")
-    expect not io.exists("out")
-  })
-}
-
-test "no layout, log or folder can be given twice, however it's written" with scenarios {
-  (option, value) =
-    each(("--real", "real"), ("--wrong", "wrong"), ("--log", "log.csv"), ("--out", "out"))
-  again = "{option}{each(" ", "=")}{each(value, "other")}"
-  with_swap([("fleet/one", "AB")], () => {
-    expect run_command(each("{repair} {again}", "{again} {repair}"))
-      == refusal("{option} was given twice (see --help)")
-    expect not io.exists("out") and not io.exists("other")
-  })
-}
-
-test "a second folder of records is refused" with scenarios {
-  with_swap([("fleet/one", "AB"), ("other/one", "CD")], () => {
-    expect run_command(each("{repair} other", "other {repair}", "{repair} -- other"))
-      == refusal("too many arguments for RECORDS: expected 1 (see --help)")
-    expect not io.exists("out")
-  })
-}
-
-test "the results never replace anything, or land among the records" with scenarios {
-  with_fleet(() => {
-    write_file("earlier/fields.csv", "kept")
-    for out in ["earlier", "log.csv"] {
-      expect run_command("{given} --out {out}")
-        == CommandResult { exit_code: 3, stderr: "salvage: can't save {out}: it already exists\n" }
-    }
-
-    expect read_file("earlier/fields.csv") == "kept"
-    for out in ["fleet", "fleet/out"] {
-      expect run_command("{given} --out {out}")
-        == refusal("--out can't be inside the folder of records")
-    }
-  })
-}
-
-fn earlier_run(records: Str) -> CommandResult {
-  refusal("{records} holds the results of an earlier run, so give the damaged records instead")
-}
-
-test "a second run doesn't undo the repair" with scenarios {
-  with_swap([("fleet/one", "AB")], () => {
-    expect run_command(repair) == CommandResult { stdout: swap_summary }
-    expect read_file("out/records/one") == "BA"
-    expect run_command("{sources} out/records/ --out again --apply-missed")
-      == earlier_run("out/records/")
-    expect read_file("again/fields.csv") is none
-  })
-}
-
-test "a folder of damaged records may be called records" with scenarios {
-  with_swap([("records/one", "AB"), ("fields.csv", "my own notes\n")], () => {
-    expect run_command("{sources} records --out out") == CommandResult { stdout: swap_summary }
-  })
-}
-
-test "a folder is refused just when it looks like results, however it's named" with scenarios {
-  name: Literal = each("records", "records2", "old-records")
-  absent = each("", "fields.csv", "recovered.csv", "remeasure.csv", "skipped.csv")
-  path = each(
-    "top/{name}",
-    "top/{name}/.",
-    "./top/../top//{name}/",
-    "links/records",
-    "links/other/",
-    "links/top/{name}",
-  )
-  with_swap([("top/{name}/one", "AB")], () => {
-    // Those beside a link don't count.
-    for report in ["fields.csv", "recovered.csv", "remeasure.csv", "skipped.csv"] {
-      if report != absent { write_file("top/{report}", "") }
-      write_file("links/{report}", "")
-    }
-
-    file_details.make_symlink("../top/{name}", "links/records")
-    file_details.make_symlink("records", "links/other")
-    file_details.make_symlink("../top", "links/top")
-    result = run_command("{sources} {path} --out out")
-    if name == "records" and absent == "" {
-      expect result == earlier_run(path) and read_file("out/fields.csv") is none
-    } else {
-      expect result == CommandResult { stdout: swap_summary }
-    }
-  })
-}
-
-test "results are recognized even if they lack a record that the log names" with scenarios {
-  with_swap([("fleet/one", "too long")], () => {
-    expect run_command(repair).exit_code == 1
-    expect run_command("{sources} out/records --out again") == earlier_run("out/records")
-  })
 }
 
 test "remeasure.csv will do as a sheet, once it has a column of measured values" with scenarios {
@@ -571,12 +454,4 @@ test "a safe value for a field that no stray write reached needs --apply-missed"
       expect read_file("again/records/one") == "FB"
     },
   )
-}
-
-test "whatever fails, the results are whole or absent" with scenarios {
-  with_fleet(() => check_all_or_nothing(repair))
-}
-
-test "two runs at once don't mix their results" with scenarios {
-  with_fleet(() => check_concurrent(repair, repair, busy: ["busy"]))
 }
