@@ -1,20 +1,28 @@
-// The fields of each layout, and the log's rows as `setting,old,new,copied_from`.
-data Case { real: Text, wrong: Text, log: Text, damaged: List<u8> }
+// A damaged record. The fields of each layout are split by `;`, and the log's rows by spaces. Each
+// row is `setting,old,new,copied_from`.
+pub data Case { real: Text, wrong: Text, log: Text, damaged: List<u8> }
+
+pub fn Case.layouts(self) -> Layouts {
+  Layouts(
+    layout.parse("size {@damaged.size}\n{@real.replace(";", "\n")}"),
+    layout.parse("size 16\n{@wrong.replace(";", "\n")}"),
+  )
+}
+
+pub fn Case.verdicts(self) -> List<Verdict> {
+  layouts = @layouts()
+  rows = @log.words().map(row => "r,{row}\n").join("")
+  log = edit_log.parse("record,setting,old,new,copied_from\n{rows}", layouts.wrong)
+  triage(layouts, @damaged, log.get("r") else []).verdicts
+}
 
 data Outcome { verdicts: List<Text>, repaired: List<u8> }
 
 fn Case.outcome(self) -> Outcome {
-  layouts = Layouts(
-    layout.parse("size {@damaged.size}\n{@real.replace(";", "\n")}"),
-    layout.parse("size 16\n{@wrong.replace(";", "\n")}"),
-  )
-
-  rows = @log.words().map(row => "r,{row}\n").join("")
-  log = edit_log.parse("record,setting,old,new,copied_from\n{rows}", layouts.wrong)
-  verdicts = triage(layouts, @damaged, log.get("r") else []).verdicts
+  (real, verdicts) = (@layouts().real, @verdicts())
   Outcome {
-    verdicts: List.filled_by(verdicts.size, i => describe(verdicts[i], layouts.real.fields[i])),
-    repaired: repair(layouts.real, @damaged, verdicts),
+    verdicts: List.filled_by(verdicts.size, i => describe(verdicts[i], real.fields[i])),
+    repaired: repair(real, @damaged, verdicts),
   }
 }
 
