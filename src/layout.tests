@@ -1,7 +1,20 @@
-fn mistake_in(text: Str) -> Text {
-  _ = parse(text) catch e { return "{e.line}: {e.message}" }
-  "none"
+import ./mistake { mistake_in }
+
+table Ending | text: Str {
+  lf         | "\n"
+  crlf       | "\r\n"
+  cr         | "\r"
 }
+
+// What may follow the words on a line.
+table Tail | text: Str {
+  nothing  | ""
+  blanks   | " \t"
+  comment  | "#"
+  field    | " # x 0 u8"
+}
+
+data Line { has_field: Bool, tail: Tail, ending: Ending }
 
 test "every form of field is read" {
   layout = parse("""
@@ -51,22 +64,6 @@ test "a comment ends where a lone CR ends its line" {
   expect layout.fields.map(field => field.name) == ["gain", "lamp"]
 }
 
-table Ending | text: Str {
-  lf         | "\n"
-  crlf       | "\r\n"
-  cr         | "\r"
-}
-
-// What may follow the words on a line.
-table Tail | text: Str {
-  nothing  | ""
-  blanks   | " \t"
-  comment  | "#"
-  field    | " # x 0 u8"
-}
-
-data Line { has_field: Bool, tail: Tail, ending: Ending }
-
 test "every field that's written is read, and no other" (first: Line, lines: List<Line>) {
   var text = "size {lines.size}{first.tail.text}{first.ending.text}"
   var written = List<(Text, Int)>()
@@ -83,35 +80,37 @@ test "every field that's written is read, and no other" (first: Line, lines: Lis
 }
 
 test "a layout starts with its size" {
-  expect mistake_in(each("", "gain 0 u8", "size")) == "1: {expected_size}"
-  expect mistake_in("\nsize -1") == "2: expected a number of bytes below 4 GiB, but found -1"
-  expect mistake_in("size 0x100000000").starts_with("1: expected a number of bytes")
+  expect mistake_in(parse, each("", "gain 0 u8", "size")) == "1: {expected_size}"
+  expect mistake_in(parse, "\nsize -1") == "2: expected a number of bytes below 4 GiB, but found -1"
+  expect mistake_in(parse, "size 0x100000000").starts_with("1: expected a number of bytes")
 }
 
 test "fields have to be distinct, apart and inside the record" {
-  expect mistake_in("size 2\na 0 u8\na 1 u8") == "3: there's already a field called a"
-  expect mistake_in("size 2\na 1 u16le") == "2: a runs past the end of the record"
-  expect mistake_in("size 2\na 0xffffffff bytes 0xffffffff")
+  expect mistake_in(parse, "size 2\na 0 u8\na 1 u8") == "3: there's already a field called a"
+  expect mistake_in(parse, "size 2\na 1 u16le") == "2: a runs past the end of the record"
+  expect mistake_in(parse, "size 2\na 0xffffffff bytes 0xffffffff")
     == "2: a runs past the end of the record"
-  expect mistake_in("size 2\na 0 u16be bits 8\nb 0 u8 bits 0-3") == "3: b overlaps a"
-  expect mistake_in("size 2\na 0 u16le bits 8\nb 0 u8 bits 0-3") == "none"
+  expect mistake_in(parse, "size 2\na 0 u16be bits 8\nb 0 u8 bits 0-3") == "3: b overlaps a"
+  expect mistake_in(parse, "size 2\na 0 u16le bits 8\nb 0 u8 bits 0-3") == "none"
 }
 
 test "a malformed field is refused" {
-  expect mistake_in("size 9\na 0 {each("u16", "u8le", "u12le", "u72be", "f32le", "bytes")}")
+  expect mistake_in(parse, "size 9\na 0 {each("u16", "u8le", "u12le", "u72be", "f32le", "bytes")}")
     .starts_with("2: expected a type")
-  expect mistake_in("size 9\na 0 u8 bits {each("8", "3-2", "0-8", "-1", "1-", "x")}")
+  expect mistake_in(parse, "size 9\na 0 u8 bits {each("8", "3-2", "0-8", "-1", "1-", "x")}")
     .starts_with("2: expected bits LOW-HIGH within 0-7")
-  expect mistake_in("size 9\na 0 bytes 0") == "2: a has no bytes"
-  expect mistake_in("size 9\na 0").starts_with("2: expected NAME OFFSET TYPE")
+  expect mistake_in(parse, "size 9\na 0 bytes 0") == "2: a has no bytes"
+  expect mistake_in(parse, "size 9\na 0").starts_with("2: expected NAME OFFSET TYPE")
 }
 
 test "a safe value has to be there, and to end its line" {
   tail = each("safe", "safe # 1", "safe 1 2", "safe 1 safe 1", "safe 1 bits 0-3")
-  expect mistake_in("size 9\na 0 u8 {tail}") == "2: expected one value after safe"
-  expect mistake_in("size 9\n{each("safe 1", "a 0 safe 1", "a 0 u8 Safe 1", "a 0 u8 bits safe 1")}")
-    .starts_with("2: expected NAME OFFSET TYPE")
-  expect mistake_in("size 9 safe 1") == "1: {expected_size}"
+  expect mistake_in(parse, "size 9\na 0 u8 {tail}") == "2: expected one value after safe"
+  expect mistake_in(
+    parse,
+    "size 9\n{each("safe 1", "a 0 safe 1", "a 0 u8 Safe 1", "a 0 u8 bits safe 1")}",
+  ).starts_with("2: expected NAME OFFSET TYPE")
+  expect mistake_in(parse, "size 9 safe 1") == "1: {expected_size}"
 }
 
 test "a safe value has to be one that its field can hold" {
@@ -127,12 +126,12 @@ test "a safe value has to be one that its field can hold" {
     ("bytes 2", "5859"),
     ("bytes 0xffffffff", "0x00"),
   )
-  expect mistake_in("size 0xffffffff\na 0 {form} safe {text}")
+  expect mistake_in(parse, "size 0xffffffff\na 0 {form} safe {text}")
     == "2: {text} isn't a value that a can hold"
 }
 
 test "a damaged layout is read or refused, and never panics" (position: u8, byte: u8) {
   var text = copy "size 16\na 0x2 i16be\nb 6 u24le bits 7-9\nc 10 bytes 6\nd 0 i8 safe -2".bytes
   text[Int(position) % text.size] = byte
-  _ = mistake_in(text.utf8_lossy())
+  _ = mistake_in(parse, text.utf8_lossy())
 }
