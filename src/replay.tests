@@ -18,47 +18,47 @@ fn edits_of(rows: [Text]) -> List<Edit> {
 }
 
 // Shows bits highest first, with ? for one that isn't known.
-fn pattern(bits: [Bool?]) -> Text {
+fn show_bits(bits: [Bool?]) -> Text {
   bits.reversed().map(bit => if bit is some(is_set) { "{Int(is_set)}" } else { "?" }).join("")
 }
 
 test "with no edits, every original bit is known" {
-  expect pattern(replay([0xa5, 0], []).original(first_byte)) == "10100101"
+  expect show_bits(replay([0xa5, 0], []).original(first_byte)) == "10100101"
 }
 
 test "a write hides the original bits, and keeps those entered as far as the record's end" {
   damaged: List<u8> = [0, 0xa5]
   result = replay(damaged, edits_of(["straddling,,,"]))
-  expect pattern(result.original(second_byte)) == "????0101"
-  expect pattern(result.entered(0, 8)) == "????1010"
+  expect show_bits(result.original(second_byte)) == "????0101"
+  expect show_bits(result.entered(0, 8)) == "????1010"
   expect result.origin(11) == :original(11) and result.origin(13) == :entered(0, 1)
 }
 
 test "logged values fill in what the record has lost" {
   damaged: List<u8> = [0, 0xa5]
   result = replay(damaged, edits_of(["straddling,0xf3,0x7a,"]))
-  expect pattern(result.original(second_byte)) == "00110101"
-  expect pattern(result.entered(0, 8)) == "01111010"
+  expect show_bits(result.original(second_byte)) == "00110101"
+  expect show_bits(result.entered(0, 8)) == "01111010"
 }
 
 test "a second edit's old value is what the first one entered" {
   damaged: List<u8> = [2, 0]
   result = replay(damaged, edits_of(["first,,,", "first,1,,"]))
-  expect pattern(result.original(first_byte)) == "????????"
-  expect pattern(result.entered(0, 8)) == "00000001"
+  expect show_bits(result.original(first_byte)) == "????????"
+  expect show_bits(result.entered(0, 8)) == "00000001"
 }
 
 test "bits survive in a copy" {
   damaged: List<u8> = [0xff, 0x60]
   result = replay(damaged, edits_of(["straddling,,,first", "first,,,"]))
-  expect pattern(result.original(first_byte)) == "????0110"
+  expect show_bits(result.original(first_byte)) == "????0110"
   expect result.origin(12) == :original(0)
 }
 
 test "what's written past the end isn't assumed to read back" {
   damaged: List<u8> = [9, 0]
   result = replay(damaged, edits_of(["beyond,,,", "beyond,1,2,", "first,,,beyond"]))
-  expect pattern(result.entered(0, 8)) == "????????"
+  expect show_bits(result.entered(0, 8)) == "????????"
   expect result.origin(0) == :entered(2, 0)
 }
 

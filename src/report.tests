@@ -64,7 +64,7 @@ test "each verdict goes in the files that it belongs in" {
   ]
 }
 
-test "a record is ready unless a field or an undeclared byte may be wrong" {
+test "a lost value, a missed edit, an undeclared byte or an unchanged setting holds a record back" {
   real = layout.parse("size 2\na 0 u8\nb 1 bytes 1")
   recovered = Remedy.recovered(List.filled(8, true))
   lost = Remedy.measure(Loss { reason: :overwritten, original: none, edited: none })

@@ -5,7 +5,7 @@ const signed_64 = Format { kind: :signed, width: 64 }
 const two_bytes = Format { kind: :bytes, width: 16 }
 
 // Reads bits as people write them, highest first, with ? for one that isn't known.
-fn pattern(text: Str) -> List<Bool?> {
+fn parse_bits(text: Str) -> List<Bool?> {
   text.bytes.reversed().map(digit => if digit == '?' { none } else { some(digit == '1') })
 }
 
@@ -17,19 +17,19 @@ fn converted(from: Format, text: Str, to: Format) -> Text? {
 }
 
 test "a value is determined only if every bit is" {
-  expect determined(pattern("110")) == [false, true, true]
-  expect determined(pattern(each("?10", "1?0", "11?"))) is none
+  expect determined(parse_bits("110")) == [false, true, true]
+  expect determined(parse_bits(each("?10", "1?0", "11?"))) is none
 }
 
 test "ranges, worked by hand" {
-  expect unsigned_8.range(pattern("0001????")) == Range { low: 16, high: 31 }
-  expect unsigned_8.range(pattern("????0001")) == Range { low: 1, high: 241 }
-  expect signed_8.range(pattern("1111????")) == Range { low: -16, high: -1 }
-  expect signed_8.range(pattern("?0000001")) == Range { low: -127, high: 1 }
-  expect unsigned_64.range(pattern("?".repeat(64))) == Range { low: 0, high: u64.max_value() }
-  expect signed_64.range(pattern("?".repeat(64)))
+  expect unsigned_8.range(parse_bits("0001????")) == Range { low: 16, high: 31 }
+  expect unsigned_8.range(parse_bits("????0001")) == Range { low: 1, high: 241 }
+  expect signed_8.range(parse_bits("1111????")) == Range { low: -16, high: -1 }
+  expect signed_8.range(parse_bits("?0000001")) == Range { low: -127, high: 1 }
+  expect unsigned_64.range(parse_bits("?".repeat(64))) == Range { low: 0, high: u64.max_value() }
+  expect signed_64.range(parse_bits("?".repeat(64)))
     == Range { low: Int.min_value(), high: Int.max_value() }
-  expect two_bytes.range(pattern("0".repeat(16))) is none
+  expect two_bytes.range(parse_bits("0".repeat(16))) is none
 }
 
 test "a range runs from the least possible number to the greatest" (byte: u8, known: u8) {
