@@ -45,3 +45,14 @@ test "a second folder of records is refused" with scenarios {
     expect not io.exists("out")
   })
 }
+
+test "fields that share one bit, or a record named in other capitals, stop the run" with scenarios {
+  (file, text, message) = each(
+    ("real", "size 2\ngain 0 u16be bits 4-11\ndark 1 u8 bits 0-4\n", "real:3: dark overlaps gain"),
+    ("log.csv", "record,setting\none,gain\nOne,dark\n", `log.csv:3: there's no record "One"`),
+  )
+  with_swap([("fleet/one", "AB")], () => {
+    write_file(file, text)
+    expect run_command(repair) == refusal(message) and not io.exists("out")
+  })
+}

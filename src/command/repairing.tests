@@ -1,6 +1,6 @@
 // What's repaired, and how the rest of the damage is listed.
-import server/scenarios { CommandResult, read_file, read_file_bytes, run_command }
-import ../main { lines_of, repair, with_files, with_fleet }
+import server/scenarios { CommandResult, read_file, read_file_bytes, run_command, write_file }
+import ../main { lines_of, repair, swap_summary, with_files, with_fleet, with_swap }
 
 test "a fleet is repaired, and the damaged records are kept" with scenarios {
   with_fleet(() => {
@@ -148,6 +148,65 @@ test "unmatched settings are in the wrong layout's order, and skipped records ha
 
       expect lines_of("out/unmatched.csv")[1..] == ["one,lamp,", "one,fan,89", "one,tilt,81"]
       expect lines_of("out/undeclared.csv")[1..] == ["one,2,3"]
+    },
+  )
+}
+
+test "--apply-missed may be repeated" with scenarios {
+  with_swap([("fleet/one", "AZ")], () => {
+    write_file("log.csv", "record,setting,old\none,gain,66\n")
+    expect run_command("{repair} --apply-missed --apply-missed")
+      == CommandResult { stdout: swap_summary }
+    expect read_file("out/records/one") == "ZB"
+  })
+}
+
+test "a value that was written in place, but in another byte order or sign, is recovered"
+    with scenarios {
+  with_files(
+    "size 4\ngain 0 u16le\ntrim 2 i8\nlamp 3 u8\n",
+    "size 4\ngain 0 u16be\ntrim 2 u8\nlamp 3 u8\n",
+    "record,setting\none,gain\none,trim\none,lamp\n",
+    [("fleet/one", "ABCD")],
+    () => {
+      expect run_command(repair) == CommandResult {
+        stdout: """
+          1 record: 1 field untouched, 2 recoverable, 0 lost
+          0 values to measure again, in remeasure.csv
+          1 record ready to load, in ready.csv
+
+          """,
+      }
+
+      expect read_file("out/records/one") == "BACD"
+    },
+  )
+}
+
+test "a copy is made again from the real field, if there's one and the record shows it"
+    with scenarios {
+  with_files(
+    "size 3\ngain 0 u8\ndark 1 u8\ntilt 2 u8\n",
+    "size 3\ngain 0 u8\nfan 1 u8\ndark 2 u8\n",
+    "record,setting,copied_from\none,gain,dark\ntwo,gain,fan\nthree,gain,dark\n",
+    [("fleet/one", "CBC"), ("fleet/two", "BBC"), ("fleet/three", "ABC")],
+    () => {
+      expect run_command(repair) == CommandResult {
+        exit_code: 1,
+        stdout: """
+          2 records: 4 fields untouched, 1 recoverable, 1 lost
+          1 value to measure again, in remeasure.csv
+          1 record skipped, in skipped.csv
+          1 record ready to load, in ready.csv
+
+          """,
+      }
+
+      expect read_file("out/records/one") == "BBC"
+      expect lines_of("out/remeasure.csv")[1..]
+        == ["two,gain,copied from a setting that this model lacks,0,255,,"]
+      expect lines_of("out/skipped.csv")[1..]
+        == ["three,it doesn't show a copy that the log says was made"]
     },
   )
 }

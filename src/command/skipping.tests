@@ -1,6 +1,6 @@
 // Records that are skipped, while the rest are repaired. Those with odd names are in names.tests.
-import server/scenarios { read_file, run_command, write_file }
-import ../main { lines_of, repair, with_files, with_fleet }
+import server/scenarios { CommandResult, read_file, run_command, write_file }
+import ../main { lines_of, repair, with_files, with_fleet, with_swap }
 
 test "a record that can't be trusted is skipped, and the rest are repaired" with scenarios {
   with_fleet(() => {
@@ -35,4 +35,23 @@ test "a record that's skipped for its name has no undeclared bytes or unmatched 
       expect lines_of("out/undeclared.csv").size == 1 and lines_of("out/unmatched.csv").size == 1
     },
   )
+}
+
+test "a folder is skipped, but a backup copy that the log never mentions is ready" with scenarios {
+  with_swap([("fleet/one", "AB"), ("fleet/one.bak", "AB"), ("fleet/old/one", "AB")], () => {
+    expect run_command(repair) == CommandResult {
+      exit_code: 1,
+      stdout: """
+        2 records: 2 fields untouched, 2 recoverable, 0 lost
+        0 values to measure again, in remeasure.csv
+        1 record skipped, in skipped.csv
+        2 records ready to load, in ready.csv
+
+        """,
+    }
+
+    expect read_file("out/records/one") == "BA" and read_file("out/records/one.bak") == "AB"
+    expect lines_of("out/ready.csv")[1..] == ["one", "one.bak"]
+    expect lines_of("out/skipped.csv")[1..] == ["old,it isn't a regular file"]
+  })
 }
