@@ -8,9 +8,9 @@
 //
 // The last three may be blank or left out.
 import csv
-import system
 import ./layout { Field, Layout }
 import ./mistake { Mistake }
+import ./record_name
 import ./span { Span }
 
 // A field of the wrong layout: its position among that layout's fields, and where it lies.
@@ -80,12 +80,10 @@ fn check_columns(reader: csv.Reader) {
   }
 }
 
-// The name isn't trimmed as the other cells are, since two files' names may differ by a space.
-// It's returned in the form that a folder's listing has.
 fn parse_record(reader: csv.Reader) -> Text {
   name = reader.get("record") else panic("the header has a record column")
   if name.is_empty() { fail mistake(reader, "the record is blank") }
-  system.decode_file_name(name)
+  record_name.from_cell(name)
 }
 
 fn parse_edit(reader: csv.Reader, wrong: Layout) -> Edit {

@@ -6,6 +6,7 @@ import system
 import ./inputs { Inputs, Skipped, Unusable }
 import ./measured { fills_only_losses, gives_outcomes, is_safe_to_load }
 import ./past { Past }
+import ./record_name { can_be_listed, can_be_saved }
 import ./replay { Contradiction }
 import ./report { Report }
 import ./triage {
@@ -217,8 +218,9 @@ fn repair_record(given: Inputs, name: Str, apply_missed: Bool, edit report: Repo
     fail Skipped { reason: e.text() }
   }
 
-  if not can_be_saved(name) { fail Skipped { reason: "its name can't be saved" } }
-  if not can_be_listed(name) { fail Skipped { reason: "its name can't be listed" } }
+  // The name is checked last, so a record with another fault too is skipped for that one.
+  if record_name.reason_to_skip(name) is some(reason) { fail Skipped { reason } }
+
   if apply_missed { triage.apply_missed(edit findings.verdicts) }
   measurements = given.measurements_of(name)
   outcomes = measured.apply(given.layouts.real, measurements, edit findings.verdicts)
@@ -227,23 +229,10 @@ fn repair_record(given: Inputs, name: Str, apply_missed: Bool, edit report: Repo
   triage.repair(given.layouts.real, damaged, findings.verdicts)
 }
 
-// A TreeWriter refuses the names of unfinished trees, and then saves nothing at all.
-// `file_trees.is_unfinished` would also rule out those of unfinished files, which it does save.
-fn can_be_saved(name: Str) -> Bool {
-  lower = name.lower_ascii()
-  rest = lower.strip_prefix(".partial-tree-") else return true
-  is_number = not rest.is_empty() and rest.bytes.all(byte => byte.is_digit())
-  not is_number and not rest.starts_with("of-")
-}
-
-// In a folder's listing, a private character stands for each byte that isn't UTF-8, and for each
-// byte of such a character. A CSV file would get those characters, and not the bytes.
-fn can_be_listed(name: Str) -> Bool { not system.has_escapes(name) }
-
 fn save_record(edit tree: TreeWriter, name: Str, repaired: [u8]) {
   proved require can_be_saved(name)
 
-  tree.add_file("records/{name}", add => add(repaired))
+  tree.add_file(record_name.saved_path(name), add => add(repaired))
 }
 
 fn write_results(given: Inputs, apply_missed: Bool, edit report: Report, edit tree: TreeWriter) {
@@ -289,13 +278,18 @@ fn repair_fleet(options: Options) -> u8 fails Unusable {
   file_trees.save_tree_with(out, output_options, (edit tree) => {
     write_results(given, options.apply_missed, edit report, edit tree)
   }) catch error.Error(e) {
-    is_about_record = given.names.any(name => e.subject == "records/{name}")
-    record = if is_about_record { "/{e.subject}" } else { "" }
-    return report_error(not_saved, "can't save {out.text()}{record}: {e}")
+    return report_error(not_saved, "can't save {unsaved_path(out, given.names, e)}: {e}")
   }
 
   for line in report.summary().lines() { Console.print(line) }
   if report.has_skipped() or report.has_unwritten_values() { some_left_out } else { 0 }
+}
+
+// Returns the path to blame for a failed save. That's a record's if the failure is about one, as
+// when a disk that ignores case refuses `one` beside `ONE`, so that the user can tell which it is.
+fn unsaved_path(out: Path, names: [Text], failure: error.Error) -> Text {
+  is_about_record = names.any(name => failure.subject == record_name.saved_path(name))
+  if is_about_record { "{out.text()}/{failure.subject}" } else { out.text() }
 }
 
 // Prints the message on standard error, with any control characters escaped, and returns the code.

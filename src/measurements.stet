@@ -6,9 +6,9 @@
 //
 // Any other columns are ignored too.
 import csv
-import system
 import ./layout { Layout }
 import ./mistake { Mistake }
+import ./record_name
 
 // The different values that were given for one field, in the order that they were first given.
 // `index` is the field's position in the real layout.
@@ -91,8 +91,7 @@ fn Measurements.add_row(
     fail csv.ParseError { line: reader.line, kind: :wrong_cell_count }
   }
 
-  // As in the log, the record's name isn't trimmed, and takes the form that a listing has.
-  record = system.decode_file_name(row[columns.record])
+  record = record_name.from_cell(row[columns.record])
   (name, text) = (row[columns.field].trim(), row[columns.measured].trim())
   if text.is_empty() { return }
   if not records.has(record) { fail mistake(reader, "there's no record \"{record}\"") }

@@ -1,10 +1,9 @@
 // The CSV files and the summary that the service manager reads.
-import codec
 import csv
-import system
 import ./layout { Field, Layout }
 import ./measured { Outcome }
 import ./measurements { Measurement }
+import ./record_name
 import ./triage { Findings, Loss, Run, Unchanged, Unmatched, Verdict, stand_in }
 import ./value { Range }
 
@@ -111,7 +110,7 @@ pub fn Report.add_measured(
 // Notes a record for which no repaired copy is written.
 pub fn Report.skip(edit self, record: Str, reason: Str, measurements: [Measurement]) {
   @counts.skipped += 1
-  name = spelled_out(record)
+  name = record_name.spelled_out(record)
   @skipped.write_row([name, reason])
   @add_measured(name, measurements, measurements.map(_ => Outcome.record_skipped))
 }
@@ -247,21 +246,6 @@ fn Report.add_unmatched(edit self, record: Str, setting: Unmatched) {
 fn Report.add_unchanged(edit self, record: Str, setting: Unchanged) {
   @counts.unchanged += 1
   @unchanged.write_row([record, setting.name, setting.value.format.show(setting.value.bits)])
-}
-
-// Writes each byte of a file's name that the lists can't show in plain characters, as in `\xfc`.
-fn spelled_out(name: Str) -> Text {
-  var spelled = ""
-  for char in name.chars {
-    text = "{char}"
-    if system.has_escapes(text) {
-      spelled.add("\\x{codec.hex(system.raw_name_bytes(text))}")
-    } else {
-      spelled.add(text)
-    }
-  }
-
-  spelled
 }
 
 fn ends_of(range: Range?) -> (Text, Text) {
