@@ -4,16 +4,17 @@ import file_trees { TreeWriter }
 import io
 import system
 import ./inputs { Inputs, Skipped, Unusable }
-import ./measured { fills_only_losses, gives_outcomes, is_safe_to_load }
+import ./measured
 import ./past { Past }
+import ./promises {
+  ended_as_first_shown, explains_range, fills_only_losses, gives_outcomes, is_reached,
+  is_right_or_listed, is_right_or_unknowable, is_safe_to_load, lists_hit_bytes, lists_unchanged,
+  lists_unmatched, mentions_all_damage, never_passes_for_calibration, spares_the_rest,
+}
 import ./record_name { can_be_listed, can_be_saved }
 import ./replay { Contradiction }
 import ./report { Report }
-import ./triage {
-  ended_as_first_shown, explains_range, is_reached, is_right_or_listed, is_right_or_unknowable,
-  lists_hit_bytes, lists_unchanged, lists_unmatched, mentions_all_damage,
-  never_passes_for_calibration, spares_the_rest,
-}
+import ./triage
 
 // Works out which settings survived after records were edited with the wrong layout, and repairs
 // what it can.

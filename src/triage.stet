@@ -2,14 +2,20 @@
 //
 // A field's right value is the one that it would hold if the utility had used the real layout: the
 // value last put in the setting of the same name, or else its original value.
-part promises, unchanged, undeclared, unmatched, proofs/untouched
+part unchanged, undeclared, unmatched, proofs/untouched
 
 import ./edit_log { Edit, are_edits_of }
 import ./layout { Field, Layout }
 import ./past { Past }
+import ./promises {
+  Value, are_longest, differ, ended_as_first_shown, explains_range, held_at_first, holds, is_edited,
+  is_first_edit, is_in_a_run, is_in_order, is_last_edit, is_reached, is_right_or_unknowable,
+  is_shared, is_sound, is_stray, is_unmatched, lists_hit_bytes, lists_unchanged, lists_unmatched,
+  mentions_all_damage, must_be_measured, right_setting, right_value,
+}
 import ./replay { Replay }
 import ./span { Span, are_apart, get_bit, have_same_places, set_bit }
-import ./value { Format, Kind, Range, fits, has_value_in, includes, is_same_value, matches }
+import ./value { Format, Range, fits }
 
 pub type Layouts {
   pub readonly real: Layout,
@@ -307,6 +313,21 @@ fn stray_spans(layouts: Layouts, edits: [Edit]) -> List<Span> {
 // The value that a setting is meant to hold: the one entered for `setting` by the edit at position
 // `step`, or with no step, the original value of the real field that has that setting's name.
 data Intent { setting: Size, step: Size? }
+
+// The value that an intent stands for.
+spec fn value_of(intent: Intent, past: Past, layouts: Layouts) -> Value? {
+  setting = try layouts.wrong.fields.get(intent.setting)
+  if intent.step is some(step) {
+    Value { kind: setting.format.kind, bits: past.entered_value(step, setting.format.width) }
+  } else {
+    held_at_first(past, layouts.real.fields[try layouts.real.find(setting.name)])
+  }
+}
+
+// The value that a field is meant to hold, given its intent if it was edited.
+spec fn meant_value(intent: Intent?, past: Past, layouts: Layouts, field: Field) -> Value? {
+  if intent is some(meant) { value_of(meant, past, layouts) } else { held_at_first(past, field) }
+}
 
 // Returns each setting's intent after all of the edits.
 fn intents_of(layouts: Layouts, edits: [Edit]) -> List<Intent> {
