@@ -7,11 +7,12 @@ import ./inputs { Inputs, Skipped, Unusable }
 import ./measured
 import ./past { Past }
 import ./promises {
-  ended_as_first_shown, explains_range, fills_only_losses, gives_outcomes, is_reached,
+  can_be_repaired, explains_ranges, fills_only_losses, gives_outcomes, holds_back_unchanged,
   is_right_or_listed, is_right_or_unknowable, is_safe_to_load, lists_hit_bytes, lists_unchanged,
-  lists_unmatched, mentions_all_damage, never_passes_for_calibration, spares_the_rest,
+  lists_unmatched, marks_reached_fields, mentions_all_damage, never_passes_for_calibration,
+  spares_the_rest,
 }
-import ./record_name { can_be_listed, can_be_saved }
+import ./record_name { can_be_saved }
 import ./replay { Contradiction }
 import ./report { Report }
 import ./triage
@@ -49,27 +50,33 @@ const output_options = system.TreeOptions {
   mode: 0o666,
 }
 
-// save_record is only given what the repair of that record returned.
-claim before save_record(_, name, repaired) { last repair_record(_, name, _, _) returned repaired }
+// The claims in this file are those that users rely on, and the other modules' serve to prove them.
+// Each gives the number of its rule in NOTES.md, and its terms are in promises.stet. Rule 12 has no
+// claim. These first ones are about the whole run, and those on repair_record about one record.
 
-// The name that a record is listed under has just the bytes of its file's name.
-claim before Report.add(_, name, _, _) { system.raw_name_bytes(name) == name.bytes }
-
-// A record is only listed as skipped when its repair was refused.
-claim before Report.skip(_, name, _, _) { repair_record(_, name, _, _) failed Skipped }
-
-// Missed edits are applied only if the command line asks for that.
+// Rule 2: missed edits are applied only if the command line asks for that.
 claim before repair_record(_, _, apply_missed, _) {
   any cli.read<Options>(_, _, _, _, _) returned options { apply_missed == options.apply_missed }
 }
 
-// Files are only written as one new folder, once that's known not to be among the damaged records.
+// Rule 6: save_record is only given what the repair of that record returned.
+claim before save_record(_, name, repaired) { last repair_record(_, name, _, _) returned repaired }
+
+// Rule 6: a record is only listed as skipped when its repair was refused.
+claim before Report.skip(_, name, _, _) { repair_record(_, name, _, _) failed Skipped }
+
+// Rule 10: the name that a record is listed under has just the bytes of its file's name.
+claim before Report.add(_, name, _, _) { system.raw_name_bytes(name) == name.bytes }
+
+// Rule 11: the results are saved as one new folder, once that's known not to be among the damaged
+// records.
 claim before file_trees.save_tree_with(out, options, _) {
   not options.replace_target and any inputs.load(_, _, _, records, _) returned _ {
     io.is_within(out, records.path()) returned false
   }
 }
 
+// Rule 11: no file is written in any other way.
 claim never uses files except [
   files.read,
   file_trees.save_tree_with,
@@ -78,136 +85,107 @@ claim never uses files except [
 ]
 
 fn repair_record(given: Inputs, name: Str, apply_missed: Bool, edit report: Report) -> List<u8> {
-  // Fields that no stray write reached stay the same, unless they were edited and that's asked for.
-  claim if succeeds {
-    last Inputs.read_record(_, name) returned damaged
-      and spares_the_rest(given.layouts, given.edits_of(name), apply_missed, damaged, result)
-  }
+  spec layouts = given.layouts
+  spec edits = given.edits_of(name)
 
-  // Whatever really happened, no wrong value is left in the record unless the report is told.
+  // Rules 1, 3, 4 and 5: whatever really happened, each recovered value and each range is right,
+  // only what has to be measured is listed for that, and no wrong value is left without a word.
   claim if succeeds {
     last Inputs.read_record(_, name) returned damaged
       and last Report.add(_, name, damaged, findings) returned _
       and every past: Past {
-        if past.explains(damaged, given.edits_of(name)) {
-          is_right_or_listed(
-            past,
-            given.layouts,
-            damaged,
-            given.edits_of(name),
-            findings.verdicts,
-            result,
-          )
+        if past.explains(damaged, edits) {
+          is_right_or_listed(past, layouts, damaged, edits, findings.verdicts, result)
         }
       }
   }
 
-  // A record that could be read is skipped if it contradicts the log or its name can't be saved
-  // or listed, and only then.
-  claim every Inputs.read_record(_, _) returned damaged {
-    if can_be_saved(name)
-        and can_be_listed(name)
-        and any past: Past { past.explains(damaged, given.edits_of(name)) } {
-      succeeds
-    } else {
-      fails Skipped
-    }
-  }
-
-  // The report calls a field damaged or measured if a stray write reached it. Only --apply-missed
-  // adds others, and it leaves no edit as missed.
-  claim before Report.add(_, _, _, findings) {
-    every index, field in given.layouts.real.fields {
-      if is_reached(given.layouts, given.edits_of(name), field) {
-        findings.verdicts[index] is :damaged(_) | :measured(_)
-      } else if apply_missed {
-        findings.verdicts[index] is not :missed(_)
-      } else {
-        findings.verdicts[index] is not :damaged(_) | :measured(_)
-      }
-    }
-  }
-
-  // Nobody is given an edited range that its field can't hold, without being told so.
-  claim before Report.add(_, _, _, findings) {
-    every index, field in given.layouts.real.fields {
-      if findings.verdicts[index] is :damaged(:measure(loss)) | :missed(:measure(loss)) {
-        explains_range(loss, field)
-      }
-    }
-  }
-
-  // The report is told of every bit that a stray write reached, and of just the bytes that were
-  // hit.
-  claim before Report.add(_, _, _, findings) {
-    mentions_all_damage(given.layouts, given.edits_of(name), findings)
-      and lists_hit_bytes(given.layouts, given.edits_of(name), findings.undeclared)
-  }
-
-  // It's told of each edited setting with no real field, and of its value just when that's
-  // determined.
+  // Rule 1: the report is told of each edited setting with no real field, and of its value just
+  // when that's determined.
   claim before Report.add(_, _, damaged, findings) {
-    lists_unmatched(given.layouts, given.edits_of(name), findings.unmatched) and every past: Past {
-      if past.explains(damaged, given.edits_of(name)) {
+    lists_unmatched(layouts, edits, findings.unmatched) and every past: Past {
+      if past.explains(damaged, edits) {
         every row in findings.unmatched {
-          is_right_or_unknowable(row, past, given.layouts, damaged, given.edits_of(name))
+          is_right_or_unknowable(row, past, layouts, damaged, edits)
         }
       }
     }
   }
 
-  // It's told of each setting that ended as first shown, and of no other.
-  claim before Report.add(_, _, damaged, findings) {
-    lists_unchanged(given.layouts, damaged, given.edits_of(name), findings.unchanged)
+  // Rule 2: fields that no stray write reached stay the same, unless they were edited and that's
+  // asked for.
+  claim if succeeds {
+    last Inputs.read_record(_, name) returned damaged
+      and spares_the_rest(layouts, edits, apply_missed, damaged, result)
   }
 
-  // A measured value changes only its own field, only where it was asked for, and reads back
-  // exactly.
+  // With rule 3: nobody is given an edited range that its field can't hold, without being told so.
+  claim before Report.add(_, _, _, findings) { explains_ranges(layouts.real, findings.verdicts) }
+
+  // Rule 5: the report calls a field damaged or measured if a stray write reached it.
+  claim before Report.add(_, _, _, findings) {
+    marks_reached_fields(layouts, edits, apply_missed, findings.verdicts)
+  }
+
+  // Rule 5: the report is told of every bit that a stray write reached, and of just the bytes that
+  // were hit.
+  claim before Report.add(_, _, _, findings) {
+    mentions_all_damage(layouts, edits, findings)
+      and lists_hit_bytes(layouts, edits, findings.undeclared)
+  }
+
+  // Rules 6 and 10: a record that could be read is skipped if it contradicts the log or its name
+  // can't be saved or listed, and only then.
+  claim every Inputs.read_record(_, _) returned damaged {
+    if can_be_repaired(name, damaged, edits) { succeeds } else { fails Skipped }
+  }
+
+  // Rule 7: a measured value changes only its own field, only where it was asked for, and reads
+  // back exactly.
   claim if succeeds {
     last triage.triage(_, _, _) returned found
       and last Inputs.measurements_of(_, name) returned measurements
       and last Report.add(_, name, damaged, findings) returned _
       and fills_only_losses(
-        given.layouts.real, apply_missed, found.verdicts, measurements, findings.verdicts, damaged,
+        layouts.real, apply_missed, found.verdicts, measurements, findings.verdicts, damaged,
         result,
       )
   }
 
-  // The report is told of each of the record's measurements, and of its outcome.
+  // Rule 7: the report is told of each of the record's measurements, and of its outcome.
   claim if succeeds {
     last triage.triage(_, _, _) returned found
       and last Inputs.measurements_of(_, name) returned measurements
       and last Report.add_measured(_, name, measurements, outcomes) returned _
-      and gives_outcomes(given.layouts.real, apply_missed, found.verdicts, measurements, outcomes)
+      and gives_outcomes(layouts.real, apply_missed, found.verdicts, measurements, outcomes)
   }
 
-  // Whatever really happened, a record that's called ready is safe to load.
+  // Rule 8: a safe value reads back exactly, only where the report is told of a loss, and its
+  // record isn't ready.
+  claim if succeeds {
+    last Report.add(_, name, damaged, findings) returned _
+      and never_passes_for_calibration(layouts.real, findings, damaged, result)
+  }
+
+  // Rule 9: whatever really happened, a record that's called ready is safe to load.
   claim if succeeds {
     last Inputs.measurements_of(_, name) returned measurements
       and last Report.add(_, name, damaged, findings) returned _
       and every past: Past {
-        if findings.is_ready() and past.explains(damaged, given.edits_of(name)) {
-          is_safe_to_load(past, given.layouts, given.edits_of(name), measurements, result)
+        if findings.is_ready() and past.explains(damaged, edits) {
+          is_safe_to_load(past, layouts, edits, measurements, result)
         }
       }
   }
 
-  // A record with a setting that ended as first shown is never ready.
+  // Rule 9: a record with a setting that ended as first shown is never ready.
   claim before Report.add(_, _, damaged, findings) {
-    every index in 0..given.layouts.wrong.fields.size {
-      every bits: List<Bool> {
-        if ended_as_first_shown(given.layouts, damaged, given.edits_of(name), index, bits) {
-          not findings.is_ready()
-        }
-      }
-    }
+    holds_back_unchanged(layouts, damaged, edits, findings)
   }
 
-  // A safe value reads back exactly, only where the report is told of a loss, and its record isn't
-  // ready.
-  claim if succeeds {
-    last Report.add(_, name, damaged, findings) returned _
-      and never_passes_for_calibration(given.layouts.real, findings, damaged, result)
+  // Rule 9: the report is told of each setting that ended as first shown, and of no other.
+  claim before Report.add(_, _, damaged, findings) {
+    lists_unchanged(layouts, damaged, edits, findings.unchanged)
   }
 
   damaged = given.read_record(name)
@@ -237,7 +215,7 @@ fn save_record(edit tree: TreeWriter, name: Str, repaired: [u8]) {
 }
 
 fn write_results(given: Inputs, apply_missed: Bool, edit report: Report, edit tree: TreeWriter) {
-  // No record is left out without a word.
+  // Rule 5: no record is left out without a word.
   claim if succeeds {
     every name in given.names {
       save_record(_, name, _) returned _ or Report.skip(_, name, _, _) returned _

@@ -5,6 +5,7 @@ import ./layout { Field, Layout }
 import ./measured { Outcome }
 import ./measurements { Measurement }
 import ./past { Past }
+import ./record_name { can_be_listed, can_be_saved }
 import ./span { are_apart, get_bit, have_same_places }
 import ./triage { Findings, Layouts, Loss, Reason, Remedy, Run, Unchanged, Unmatched, Verdict }
 import ./value { Format, Kind, fits, has_value_in, includes, is_same_value }
@@ -169,12 +170,36 @@ pub spec fn must_be_measured(
   }
 }
 
+pub spec fn explains_ranges(real: Layout, verdicts: [Verdict]) -> Bool {
+  verdicts.size == real.fields.size and every index, field in real.fields {
+    if verdicts[index] is :damaged(:measure(loss)) | :missed(:measure(loss)) {
+      explains_range(loss, field)
+    }
+  }
+}
+
 // Whether an edited range that the field can hold nothing of comes with the reason that it doesn't
 // fit.
 pub spec fn explains_range(loss: Loss, field: Field) -> Bool {
   if loss.edited is some(range) {
     has_value_in(field.format, range) or loss.reason is :edit_does_not_fit
   }
+}
+
+// Whether there's a row for each unmatched setting, and for no other.
+pub spec fn lists_unmatched(layouts: Layouts, edits: [Edit], rows: [Unmatched]) -> Bool {
+  (every row in rows { is_unmatched(layouts, edits, row.name) })
+    and every setting in layouts.wrong.fields {
+      if is_unmatched(layouts, edits, setting.name) {
+        any row in rows { row.name == setting.name }
+      }
+    }
+}
+
+// Whether a setting was edited, and no real field has its name.
+pub spec fn is_unmatched(layouts: Layouts, edits: [Edit], name: Str) -> Bool {
+  (any change in edits { layouts.wrong.find(name) == change.target.index })
+    and every field in layouts.real.fields { field.name != name }
 }
 
 // Whether a row gives its setting's right value. If it gives none, then either there isn't one, or
@@ -224,6 +249,25 @@ pub spec fn spares_the_rest(
 
 // ---- Rule 5: no damage goes unmentioned ----
 
+// Whether each field that a stray write reached is called damaged or measured. Only `apply_missed`
+// adds others, and it leaves no edit as missed.
+pub spec fn marks_reached_fields(
+  layouts: Layouts,
+  edits: [Edit],
+  apply_missed: Bool,
+  verdicts: [Verdict],
+) -> Bool {
+  verdicts.size == layouts.real.fields.size and every index, field in layouts.real.fields {
+    if is_reached(layouts, edits, field) {
+      verdicts[index] is :damaged(_) | :measured(_)
+    } else if apply_missed {
+      verdicts[index] is not :missed(_)
+    } else {
+      verdicts[index] is not :damaged(_) | :measured(_)
+    }
+  }
+}
+
 // Whether every bit that a stray write reached is in a damaged or measured field, or in a listed
 // byte.
 pub spec fn mentions_all_damage(layouts: Layouts, edits: [Edit], findings: Findings) -> Bool {
@@ -258,20 +302,11 @@ pub spec fn are_longest(runs: [Run]) -> Bool {
   every i in 1..runs.size { runs[i - 1].last + 1 < runs[i].first }
 }
 
-// Whether there's a row for each unmatched setting, and for no other.
-pub spec fn lists_unmatched(layouts: Layouts, edits: [Edit], rows: [Unmatched]) -> Bool {
-  (every row in rows { is_unmatched(layouts, edits, row.name) })
-    and every setting in layouts.wrong.fields {
-      if is_unmatched(layouts, edits, setting.name) {
-        any row in rows { row.name == setting.name }
-      }
-    }
-}
+// ---- Rules 6 and 10: the records that are skipped ----
 
-// Whether a setting was edited, and no real field has its name.
-pub spec fn is_unmatched(layouts: Layouts, edits: [Edit], name: Str) -> Bool {
-  (any change in edits { layouts.wrong.find(name) == change.target.index })
-    and every field in layouts.real.fields { field.name != name }
+// Whether some past explains the record and the log, and the record's name will do for the results.
+pub spec fn can_be_repaired(name: Str, damaged: [u8], edits: [Edit]) -> Bool {
+  can_be_saved(name) and can_be_listed(name) and any past: Past { past.explains(damaged, edits) }
 }
 
 // ---- Rule 7: measured values ----
@@ -432,6 +467,20 @@ pub spec fn is_safe_to_load(
         any field in fields { field.span.covers(place) }
       }
     }
+}
+
+// Whether the record isn't ready if any of its settings ended as first shown.
+pub spec fn holds_back_unchanged(
+  layouts: Layouts,
+  damaged: [u8],
+  edits: [Edit],
+  findings: Findings,
+) -> Bool {
+  every index in 0..layouts.wrong.fields.size {
+    every bits: List<Bool> {
+      if ended_as_first_shown(layouts, damaged, edits, index, bits) { not findings.is_ready() }
+    }
+  }
 }
 
 // Whether there's a row for each setting that ended as first shown, with that value in the wrong

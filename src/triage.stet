@@ -8,10 +8,11 @@ import ./edit_log { Edit, are_edits_of }
 import ./layout { Field, Layout }
 import ./past { Past }
 import ./promises {
-  Value, are_longest, differ, ended_as_first_shown, explains_range, held_at_first, holds, is_edited,
-  is_first_edit, is_in_a_run, is_in_order, is_last_edit, is_reached, is_right_or_unknowable,
-  is_shared, is_sound, is_stray, is_unmatched, lists_hit_bytes, lists_unchanged, lists_unmatched,
-  mentions_all_damage, must_be_measured, right_setting, right_value,
+  Value, are_longest, differ, ended_as_first_shown, explains_range, explains_ranges, held_at_first,
+  holds, is_edited, is_first_edit, is_in_a_run, is_in_order, is_last_edit, is_reached,
+  is_right_or_unknowable, is_shared, is_sound, is_stray, is_unmatched, lists_hit_bytes,
+  lists_unchanged, lists_unmatched, mentions_all_damage, must_be_measured, right_setting,
+  right_value,
 }
 import ./replay { Replay }
 import ./span { Span, are_apart, get_bit, have_same_places, set_bit }
@@ -113,13 +114,7 @@ pub fn triage(layouts: Layouts, damaged: [u8], edits: [Edit]) -> Findings {
     }
   }
 
-  claim if succeeds {
-    every index, field in layouts.real.fields {
-      if result.verdicts[index] is :damaged(:measure(loss)) | :missed(:measure(loss)) {
-        explains_range(loss, field)
-      }
-    }
-  }
+  claim if succeeds { explains_ranges(layouts.real, result.verdicts) }
 
   // A field is damaged if a stray write reached it, and only then.
   claim if succeeds {
