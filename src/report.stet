@@ -7,18 +7,37 @@ import ./record_name
 import ./triage { Findings, Loss, Run, Unchanged, Unmatched, Verdict, stand_in }
 import ./value { Range }
 
+// Each file is named after its case. fields.csv also has a column for each real field.
+table CsvFile | header: Str {
+  fields      | "record"
+  recovered   | "record,field,found,recovered,written"
+  remeasure   | "record,field,reason,original_low,original_high,edited_low,edited_high"
+  undeclared  | "record,first_byte,last_byte"
+  unmatched   | "record,setting,value"
+  unchanged   | "record,setting,value"
+  skipped     | "record,reason"
+  measured    | "record,field,value,outcome"
+  ready       | "record"
+}
+
+fn CsvFile.file_name(self) -> Text { "{@name}.csv" }
+
+// Returns a writer that already has the header.
+fn CsvFile.start(self, real: Layout) -> csv.Writer {
+  var writer = csv.Writer.for_programs(',', line_ending: :lf)
+  for column in @header.split(',') { writer.write_cell(column) }
+  if self is :fields {
+    for field in real.fields { writer.write_cell(field.name) }
+  }
+
+  writer.end_row()
+  writer
+}
+
 pub type Report {
   real: read Layout,
-  has_sheets: Bool,  // whether --measured was given, even with no values
-  fields: csv.Writer,
-  recovered: csv.Writer,
-  remeasure: csv.Writer,
-  undeclared: csv.Writer,
-  unmatched: csv.Writer,
-  unchanged: csv.Writer,
-  skipped: csv.Writer,
-  measured: csv.Writer,
-  ready: csv.Writer,
+  has_sheets: Bool,           // whether --measured was given, even with no values
+  writers: List<csv.Writer>,  // one for each CsvFile, in order
   counts: Counts = Counts {},
 }
 
@@ -41,28 +60,14 @@ data Counts {
 }
 
 pub fn Report.new(real: read Layout, has_sheets: Bool = false) -> Report {
-  Report {
-    real,
-    has_sheets,
-    fields: sheet(["record"] + real.fields.map(field => field.name)),
-    recovered: sheet(["record", "field", "found", "recovered", "written"]),
-    remeasure: sheet([
-      "record", "field", "reason", "original_low", "original_high", "edited_low", "edited_high",
-    ]),
-    undeclared: sheet(["record", "first_byte", "last_byte"]),
-    unmatched: sheet(["record", "setting", "value"]),
-    unchanged: sheet(["record", "setting", "value"]),
-    skipped: sheet(["record", "reason"]),
-    measured: sheet(["record", "field", "value", "outcome"]),
-    ready: sheet(["record"]),
-  }
+  Report { real, has_sheets, writers: CsvFile.all.map(file => file.start(real)) }
 }
 
 pub fn Report.add(edit self, record: Str, damaged: [u8], findings: Findings) {
   require findings.verdicts.size == @real.fields.size
 
   @counts.records += 1
-  @fields.write_cell(record)
+  @writer(:fields).write_cell(record)
   for index, verdict in findings.verdicts {
     @add_status(verdict)
     field = @real.fields[index]
@@ -78,13 +83,13 @@ pub fn Report.add(edit self, record: Str, damaged: [u8], findings: Findings) {
     }
   }
 
-  @fields.end_row()
+  @writer(:fields).end_row()
   for run in findings.undeclared { @add_undeclared(record, run) }
   for setting in findings.unmatched { @add_unmatched(record, setting) }
   for setting in findings.unchanged { @add_unchanged(record, setting) }
   if findings.is_ready() {
     @counts.ready += 1
-    @ready.write_row([record])
+    @writer(:ready).write_row([record])
   }
 }
 
@@ -102,7 +107,7 @@ pub fn Report.add_measured(
     for bits in measurement.values {
       if outcome is :out_of_range { @counts.out_of_range += 1 }
       if not outcome.is_written { @counts.unwritten += 1 }
-      @measured.write_row([record, field.name, field.format.show(bits), outcome.message])
+      @writer(:measured).write_row([record, field.name, field.format.show(bits), outcome.message])
     }
   }
 }
@@ -111,7 +116,7 @@ pub fn Report.add_measured(
 pub fn Report.skip(edit self, record: Str, reason: Str, measurements: [Measurement]) {
   @counts.skipped += 1
   name = record_name.spelled_out(record)
-  @skipped.write_row([name, reason])
+  @writer(:skipped).write_row([name, reason])
   @add_measured(name, measurements, measurements.map(_ => Outcome.record_skipped))
 }
 
@@ -121,86 +126,62 @@ pub fn Report.has_unwritten_values(self) -> Bool { @counts.unwritten > 0 }
 
 // Returns each file's name and text, and leaves only the summary in the report.
 pub fn Report.take_files(edit self) -> List<(Text, Text)> {
-  [
-    ("fields.csv", @fields.take_text()),
-    ("recovered.csv", @recovered.take_text()),
-    ("remeasure.csv", @remeasure.take_text()),
-    ("undeclared.csv", @undeclared.take_text()),
-    ("unmatched.csv", @unmatched.take_text()),
-    ("unchanged.csv", @unchanged.take_text()),
-    ("skipped.csv", @skipped.take_text()),
-    ("measured.csv", @measured.take_text()),
-    ("ready.csv", @ready.take_text()),
-  ]
+  CsvFile.all.map(file => (file.file_name(), @writer(file).take_text()))
 }
 
 pub fn Report.summary(self) -> Text {
   counts = @counts
   measured = if @has_sheets { ", {counts.measured.with_commas()} measured" } else { "" }
-  var text = "{counts.records.with_noun("record", "records")}: "
+  "{counts.records.with_noun("record", "records")}: "
     + "{counts.untouched.with_noun("field", "fields")} untouched, "
     + "{counts.recoverable.with_commas()} recoverable, {counts.lost.with_commas()} lost{measured}\n"
-    + "{counts.remeasure.with_noun("value", "values")} to measure again, in remeasure.csv\n"
-  if counts.safe > 0 {
-    text.add("{counts.safe.with_noun("safe value", "safe values")} written, ")
-    text.add("to stand in until measured\n")
-  }
-
-  if counts.missed > 0 {
-    text.add("{counts.missed.with_noun("missed edit", "missed edits")} recovered but not written, ")
-    text.add("in recovered.csv (see --apply-missed)\n")
-  }
-
-  if counts.undeclared_bytes > 0 {
-    text.add("{counts.undeclared_bytes.with_noun("undeclared byte", "undeclared bytes")} hit, ")
-    text.add("in undeclared.csv\n")
-  }
-
-  if counts.unmatched > 0 {
-    text.add("{counts.unmatched.with_noun("edited setting", "edited settings")} ")
-    text.add("with no real field, in unmatched.csv\n")
-  }
-
-  if counts.unchanged > 0 {
-    text.add("{counts.unchanged.with_noun("edited setting", "edited settings")} ")
-    text.add("ended as first shown, in unchanged.csv\n")
-  }
-
-  if counts.skipped > 0 {
-    text.add("{counts.skipped.with_noun("record", "records")} skipped, in skipped.csv\n")
-  }
-
-  if counts.out_of_range > 0 {
-    text.add("{counts.out_of_range.with_noun("measured value", "measured values")} ")
-    text.add("written out of range, in measured.csv\n")
-  }
-
-  if counts.unwritten > 0 {
-    text.add("{counts.unwritten.with_noun("measured value", "measured values")} ")
-    text.add("not written, in measured.csv\n")
-  }
-
-  text.add("{counts.ready.with_noun("record", "records")} ready to load, in ready.csv\n")
-  text
+    + line(counts.remeasure, "value", "to measure again, {in_file(:remeasure)}")
+    + line_if_any(counts.safe, "safe value", "written, to stand in until measured")
+    + line_if_any(
+      counts.missed,
+      "missed edit",
+      "recovered but not written, {in_file(:recovered)} (see --apply-missed)",
+    )
+    + line_if_any(counts.undeclared_bytes, "undeclared byte", "hit, {in_file(:undeclared)}")
+    + line_if_any(counts.unmatched, "edited setting", "with no real field, {in_file(:unmatched)}")
+    + line_if_any(counts.unchanged, "edited setting", "ended as first shown, {in_file(:unchanged)}")
+    + line_if_any(counts.skipped, "record", "skipped, {in_file(:skipped)}")
+    + line_if_any(
+      counts.out_of_range,
+      "measured value",
+      "written out of range, {in_file(:measured)}",
+    )
+    + line_if_any(counts.unwritten, "measured value", "not written, {in_file(:measured)}")
+    + line(counts.ready, "record", "ready to load, {in_file(:ready)}")
 }
+
+fn line(count: Int, noun: Str, rest: Str) -> Text { "{count.with_noun(noun)} {rest}\n" }
+
+fn line_if_any(count: Int, noun: Str, rest: Str) -> Text {
+  if count > 0 { line(count, noun, rest) } else { "" }
+}
+
+fn in_file(file: CsvFile) -> Text { "in {file.file_name()}" }
+
+fn Report.writer(self, file: CsvFile) -> edit csv.Writer { @writers[Int(file)] }
 
 fn Report.add_status(edit self, verdict: Verdict) {
   match verdict {
     :untouched | :missed(_) => {
       @counts.untouched += 1
-      @fields.write_cell("untouched")
+      @writer(:fields).write_cell("untouched")
     }
     :damaged(:recovered(_)) => {
       @counts.recoverable += 1
-      @fields.write_cell("recoverable")
+      @writer(:fields).write_cell("recoverable")
     }
     :damaged(:measure(_)) => {
       @counts.lost += 1
-      @fields.write_cell("lost")
+      @writer(:fields).write_cell("lost")
     }
     :measured(_) => {
       @counts.measured += 1
-      @fields.write_cell("measured")
+      @writer(:fields).write_cell("measured")
     }
   }
 }
@@ -214,14 +195,14 @@ fn Report.add_recovered(
   written: Str,
 ) {
   found = field.format.show(field.span.read(damaged))
-  @recovered.write_row([record, field.name, found, field.format.show(bits), written])
+  @writer(:recovered).write_row([record, field.name, found, field.format.show(bits), written])
 }
 
 fn Report.add_loss(edit self, record: Str, field: Field, loss: Loss) {
   @counts.remeasure += 1
   (original_low, original_high) = ends_of(loss.original)
   (edited_low, edited_high) = ends_of(loss.edited)
-  @remeasure.write_row([
+  @writer(:remeasure).write_row([
     record,
     field.name,
     loss.reason.message,
@@ -234,26 +215,21 @@ fn Report.add_loss(edit self, record: Str, field: Field, loss: Loss) {
 
 fn Report.add_undeclared(edit self, record: Str, run: Run) {
   @counts.undeclared_bytes += run.last - run.first + 1
-  @undeclared.write_row([record, "{run.first}", "{run.last}"])
+  @writer(:undeclared).write_row([record, "{run.first}", "{run.last}"])
 }
 
 fn Report.add_unmatched(edit self, record: Str, setting: Unmatched) {
   @counts.unmatched += 1
   shown = if setting.value is some(known) { known.format.show(known.bits) } else { "" }
-  @unmatched.write_row([record, setting.name, shown])
+  @writer(:unmatched).write_row([record, setting.name, shown])
 }
 
 fn Report.add_unchanged(edit self, record: Str, setting: Unchanged) {
   @counts.unchanged += 1
-  @unchanged.write_row([record, setting.name, setting.value.format.show(setting.value.bits)])
+  @writer(:unchanged)
+    .write_row([record, setting.name, setting.value.format.show(setting.value.bits)])
 }
 
 fn ends_of(range: Range?) -> (Text, Text) {
   if range is some(known) { ("{known.low}", "{known.high}") } else { ("", "") }
-}
-
-fn sheet(header: [Text]) -> csv.Writer {
-  var writer = csv.Writer.for_programs(',', line_ending: :lf)
-  writer.write_row(header)
-  writer
 }
