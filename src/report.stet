@@ -220,14 +220,13 @@ fn Report.add_undeclared(edit self, record: Str, run: Run) {
 
 fn Report.add_unmatched(edit self, record: Str, setting: Unmatched) {
   @counts.unmatched += 1
-  shown = if setting.value is some(known) { known.format.show(known.bits) } else { "" }
+  shown = if setting.value is some(known) { known.show() } else { "" }
   @writer(:unmatched).write_row([record, setting.name, shown])
 }
 
 fn Report.add_unchanged(edit self, record: Str, setting: Unchanged) {
   @counts.unchanged += 1
-  @writer(:unchanged)
-    .write_row([record, setting.name, setting.value.format.show(setting.value.bits)])
+  @writer(:unchanged).write_row([record, setting.name, setting.value.show()])
 }
 
 fn ends_of(range: Range?) -> (Text, Text) {

@@ -1,5 +1,6 @@
 import ./layout
-import ./triage { Known, Remedy }
+import ./triage { Remedy }
+import ./value { Known }
 
 test "each verdict goes in the files that it belongs in" {
   real = layout.parse("size 2000\na 0 u8\nb 1 i8\nc 2 bytes 1\nd 3 u8\ne 4 i8")

@@ -2,7 +2,7 @@
 //
 // A field's right value is the one that it would hold if the utility had used the real layout: the
 // value last put in the setting of the same name, or else its original value.
-part unchanged, undeclared, unmatched, proofs/untouched
+part edited, unchanged, undeclared, unmatched, proofs/untouched
 
 import ./edit_log { Edit, are_edits_of }
 import ./layout { Field, Layout }
@@ -16,7 +16,7 @@ import ./promises {
 }
 import ./replay { Replay }
 import ./span { Span, are_apart, get_bit, have_same_places, set_bit }
-import ./value { Format, Range, fits }
+import ./value { Format, Known, Range, fits }
 
 pub type Layouts {
   pub readonly real: Layout,
@@ -187,8 +187,9 @@ pub fn triage(layouts: Layouts, damaged: [u8], edits: [Edit]) -> Findings {
   })
 
   undeclared = undeclared_runs(layouts.real, strays, verdicts)
-  unmatched = unmatched_settings(layouts, history, edits, intents)
-  unchanged = unchanged_settings(layouts, history, damaged, edits)
+  edited = edited_settings(layouts.wrong, edits)
+  unmatched = unmatched_settings(layouts, history, edits, edited, intents)
+  unchanged = unchanged_settings(layouts, history, damaged, edits, edited)
   Findings { verdicts, undeclared, unmatched, unchanged }
 }
 

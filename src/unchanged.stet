@@ -11,14 +11,16 @@ fn unchanged_settings(
   history: Replay,
   damaged: [u8],
   edits: [Edit],
+  edited: [Edited?],
 ) -> List<Unchanged> {
   proved require are_edits_of(edits, layouts.wrong), is_replay_of(history, damaged, edits)
+  proved require lists_edited(layouts.wrong, edits, edited)
   claim lists_unchanged(layouts, damaged, edits, result)
 
   var unchanged = List<Unchanged>()
-  for index, found in ends_of(layouts.wrong, edits) {
-    ends = found else continue
-    if unchanged_value(layouts, history, damaged, edits, index, ends) is some(bits) {
+  for index, found in edited {
+    steps = found else continue
+    if unchanged_value(layouts, history, damaged, edits, index, steps) is some(bits) {
       setting = layouts.wrong.fields[index]
       unchanged.push(Unchanged {
         name: setting.name,
@@ -30,38 +32,6 @@ fn unchanged_settings(
   unchanged
 }
 
-// The positions of a setting's first and last edits.
-data Ends { first: Size, last: Size }
-
-// Returns each setting's ends, or none for one that wasn't edited.
-fn ends_of(wrong: Layout, edits: [Edit]) -> List<Ends?> {
-  proved require are_edits_of(edits, wrong)
-  claim result.size == wrong.fields.size
-  claim every setting, found in result {
-    if found is some(ends) {
-      is_first_edit(edits, setting, ends.first) and is_last_edit(edits, setting, ends.last)
-    } else {
-      every change in edits { change.target.index != setting }
-    }
-  }
-
-  var found: List<Ends?> = List.filled(wrong.fields.size, none)
-  for step, change in edits {
-    invariant every index, so_far in found {
-      if so_far is some(ends) {
-        is_first_edit(edits, index, ends.first) and is_last_edit(edits[..step], index, ends.last)
-      } else {
-        every done in 0..step { edits[done].target.index != index }
-      }
-    }
-
-    setting = change.target.index
-    found[setting] = Ends { first: found[setting]?.first else step, last: step }
-  }
-
-  found
-}
-
 // Returns the value that a setting was first shown with, if it ended with that.
 fn unchanged_value(
   layouts: Layouts,
@@ -69,20 +39,20 @@ fn unchanged_value(
   damaged: [u8],
   edits: [Edit],
   index: Size,
-  ends: Ends,
+  steps: Edited,
 ) -> List<Bool>? {
   proved require index < layouts.wrong.fields.size, is_replay_of(history, damaged, edits)
-  proved require is_first_edit(edits, index, ends.first), is_last_edit(edits, index, ends.last)
+  proved require is_first_edit(edits, index, steps.first), is_last_edit(edits, index, steps.last)
   claim if result is some(bits) { ended_as_first_shown(layouts, damaged, edits, index, bits) }
   claim every bits: List<Bool> {
     if ended_as_first_shown(layouts, damaged, edits, index, bits) { result is not none }
   }
 
   setting = layouts.wrong.fields[index]
-  shown = try edits[ends.first].old_value
+  shown = try edits[steps.first].old_value
   if layouts.agrees[index] or layouts.real.find(setting.name) is none { return none }
-  if edits[ends.last].source is not none { return none }
-  entered = try value.determined(history.entered(ends.last, setting.format.width))
+  if edits[steps.last].source is not none { return none }
+  entered = try value.determined(history.entered(steps.last, setting.format.width))
   if entered == shown { entered } else { none }
 }
 

@@ -5,16 +5,15 @@ part of triage
 // there's no such value, or if any bit of it is undetermined.
 pub data Unmatched { name: Text, value: Known? }
 
-pub data Known { format: Format, bits: List<Bool> } where bits.size == format.width
-
 // Returns them in the wrong layout's order.
 fn unmatched_settings(
   layouts: Layouts,
   history: Replay,
   edits: [Edit],
+  edited: [Edited?],
   intents: [Intent],
 ) -> List<Unmatched> {
-  proved require are_edits_of(edits, layouts.wrong)
+  proved require are_edits_of(edits, layouts.wrong), lists_edited(layouts.wrong, edits, edited)
   require intents.size == layouts.wrong.fields.size
   claim lists_unmatched(layouts, edits, result)
   claim every row in result {
@@ -22,19 +21,11 @@ fn unmatched_settings(
       and is_known_of(row.value, layouts, history, intents[index])
   }
 
-  var was_edited = List.filled(layouts.wrong.fields.size, false), unmatched = List<Unmatched>()
-  for done, change in edits {
-    invariant every index, is_set in was_edited {
-      is_set == any step in 0..done { edits[step].target.index == index }
-    }
-
-    was_edited[change.target.index] = true
-  }
-
+  var unmatched = List<Unmatched>()
   for index, setting in layouts.wrong.fields {
     invariant every row in unmatched { is_unmatched(layouts, edits, row.name) }
 
-    if was_edited[index] and layouts.real.find(setting.name) is none {
+    if edited[index] is not none and layouts.real.find(setting.name) is none {
       unmatched.push(Unmatched {
         name: setting.name,
         value: known_value(layouts, history, intents[index]),

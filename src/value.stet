@@ -10,6 +10,11 @@ pub type Kind = unsigned | signed | bytes
 pub data Format { kind: Kind, width: Size }
   where width >= 1, if kind is :bytes { width % 8 == 0 } else { width <= 64 }
 
+// A value of which every bit is known.
+pub data Known { format: Format, bits: List<Bool> } where bits.size == format.width
+
+pub fn Known.show(self) -> Text { @format.show(@bits) }
+
 // Both ends are included.
 pub data Range { low: i128, high: i128 }
 
