@@ -60,7 +60,7 @@ pub fn parse(text: Str, wrong: Layout) -> Map<Text, List<Edit>> fails Mistake {
       edits.get_or_insert(parse_record(reader), []).push(parse_edit(reader, wrong))
     }
   } catch csv.ParseError(e) {
-    fail Mistake { line: e.line, message: "{e.kind.message()}" }
+    fail mistake.from_csv(e)
   }
 
   edits
@@ -71,29 +71,33 @@ pub fn parse(text: Str, wrong: Layout) -> Map<Text, List<Edit>> fails Mistake {
 fn check_columns(reader: csv.Reader) {
   for name in reader.names {
     if not columns.has(name) {
-      fail mistake(reader, "the column \"{name}\" isn't one of {columns.join(", ")}")
+      fail mistake.in_row(reader, "the column \"{name}\" isn't one of {columns.join(", ")}")
     }
   }
 
   if not reader.names.has("record") or not reader.names.has("setting") {
-    fail mistake(reader, "expected a header with the columns record and setting")
+    fail mistake.in_row(reader, "expected a header with the columns record and setting")
   }
 }
 
 fn parse_record(reader: csv.Reader) -> Text {
   name = reader.get("record") else panic("the header has a record column")
-  if name.is_empty() { fail mistake(reader, "the record is blank") }
+  if name.is_empty() { fail mistake.in_row(reader, "the record is blank") }
   record_name.from_cell(name)
 }
 
 fn parse_edit(reader: csv.Reader, wrong: Layout) -> Edit {
   claim if succeeds { is_edit_of(result, wrong) }
 
-  target = parse_setting(reader, "setting", wrong) else fail mistake(reader, "the setting is blank")
+  target =
+    parse_setting(reader, "setting", wrong) else fail mistake.in_row(reader, "the setting is blank")
   field = wrong.fields[target.index]
   source = parse_setting(reader, "copied_from", wrong)
   if source is some(from) and wrong.fields[from.index].format != field.format {
-    fail mistake(reader, "{field.name} and {wrong.fields[from.index].name} have different types")
+    fail mistake.in_row(
+      reader,
+      "{field.name} and {wrong.fields[from.index].name} have different types",
+    )
   }
 
   Edit {
@@ -107,14 +111,17 @@ fn parse_edit(reader: csv.Reader, wrong: Layout) -> Edit {
 
 fn parse_setting(reader: csv.Reader, column: Str, wrong: Layout) -> Setting? {
   name = try cell(reader, column)
-  index = wrong.find(name) else fail mistake(reader, "the wrong layout has no field called {name}")
+  index =
+    wrong.find(name) else fail mistake.in_row(reader, "the wrong layout has no field called {name}")
   Setting { index, span: wrong.fields[index].span }
 }
 
 fn parse_value(reader: csv.Reader, column: Str, field: Field) -> List<Bool>? {
   text = try cell(reader, column)
-  bits = field.format.parse(text)
-    else fail mistake(reader, "{text} isn't a value that {field.name} can hold in the wrong layout")
+  bits = field.format.parse(text) else fail mistake.in_row(
+    reader,
+    "{text} isn't a value that {field.name} can hold in the wrong layout",
+  )
   bits
 }
 
@@ -123,5 +130,3 @@ fn cell(reader: csv.Reader, column: Str) -> Str? {
   text = (try reader.get(column)).trim()
   if text.is_empty() { none } else { text }
 }
-
-fn mistake(reader: csv.Reader, message: Str) -> Mistake { Mistake { line: reader.line, message } }

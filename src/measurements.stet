@@ -53,7 +53,7 @@ pub fn Measurements.add_sheet(edit self, text: Str, real: Layout, records: Set<T
     columns = parse_header(edit reader)
     while reader.next() { @add_row(reader, columns, real, records) }
   } catch csv.ParseError(e) {
-    fail Mistake { line: e.line, message: "{e.kind.message()}" }
+    fail mistake.from_csv(e)
   }
 }
 
@@ -73,8 +73,11 @@ fn parse_header(edit reader: csv.Reader) -> Columns {
 const expected_header = "expected a header with the columns record, field and measured"
 
 fn find_column(header: csv.Reader, name: Str) -> Size {
-  position = header.row.find(name) else fail mistake(header, expected_header)
-  if header.row[position + 1..].has(name) { fail mistake(header, "the column {name} is repeated") }
+  position = header.row.find(name) else fail mistake.in_row(header, expected_header)
+  if header.row[position + 1..].has(name) {
+    fail mistake.in_row(header, "the column {name} is repeated")
+  }
+
   position
 }
 
@@ -94,11 +97,13 @@ fn Measurements.add_row(
   record = record_name.from_cell(row[columns.record])
   (name, text) = (row[columns.field].trim(), row[columns.measured].trim())
   if text.is_empty() { return }
-  if not records.has(record) { fail mistake(reader, "there's no record \"{record}\"") }
-  index = real.find(name) else fail mistake(reader, "the real layout has no field \"{name}\"")
+  if not records.has(record) {
+    fail mistake.in_row(reader, "there's no record \"{record}\"")
+  }
+
+  index =
+    real.find(name) else fail mistake.in_row(reader, "the real layout has no field \"{name}\"")
   bits = real.fields[index].format.parse(text)
-    else fail mistake(reader, "{text} isn't a value that {name} can hold in the real layout")
+    else fail mistake.in_row(reader, "{text} isn't a value that {name} can hold in the real layout")
   @values.get_or_insert(record, Map()).get_or_insert(index, Set()).put(bits)
 }
-
-fn mistake(reader: csv.Reader, message: Str) -> Mistake { Mistake { line: reader.line, message } }
