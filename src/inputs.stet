@@ -82,6 +82,9 @@ pub fn Inputs.read_record(self, name: Str) -> List<u8> fails Skipped | Unusable 
 
 // A repaired record's bytes can look just like a damaged one's, so this goes by the folder's real
 // name and what's beside it. After a link, `..` is the folder above the link's target.
+//
+// These four files are the ones that every version of the program has written. Asking for the five
+// that came later would let an older version's results through. package.stet lists the same four.
 fn is_from_earlier_run(records: cli.File) -> Bool {
   above = records.setting().join_path("..")
   io.real_path(records.path()).ends_with("/records")
