@@ -136,7 +136,7 @@ fn check_field(slot: Slot, histories: [History], verdict: Verdict, repaired: Int
       expect bits.size == slot.width
       expect right == slot.number(List.filled_by(bits.size, i => Int(bits[i]) << i).sum())
     }
-    :missed(:measure(loss)) | :damaged(:measure(loss)) => {
+    :missed(:lost(loss)) | :damaged(:lost(loss)) => {
       expect not (right is some(number) and slot.holds(number))
       expect loss.original == originals
       expect (if loss.reason is :overwritten { loss.original } else { loss.edited }) == rights

@@ -47,7 +47,7 @@ pub fn apply(real: Layout, measurements: [Measurement], edit verdicts: [Verdict]
 fn outcome_of(values: [List<Bool>], format: Format, verdict: Verdict) -> Outcome {
   claim is_deserved(result, values, format, verdict)
 
-  :damaged(:measure(loss)) | :missed(:measure(loss)) = verdict else return :not_asked_for
+  :damaged(:lost(loss)) | :missed(:lost(loss)) = verdict else return :not_asked_for
   [bits] = values else return :conflict
   if verdict is :missed(_) { return :needs_apply_missed }
   if format.is_within(bits, loss.edited else loss.original) { :written } else { :out_of_range }

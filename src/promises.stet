@@ -125,7 +125,7 @@ pub spec fn is_right_or_listed(
       :missed(:recovered(bits)) =>
         is_sound(:recovered(bits), past, field, right) and field.span.read(repaired) != bits
       :damaged(remedy) | :missed(remedy) => is_sound(remedy, past, field, right)
-        and if remedy is :measure(loss) {
+        and if remedy is :lost(loss) {
           must_be_measured(loss.reason, past, layouts, damaged, edits, field)
         }
       :measured(bits) => field.span.read(repaired) == bits and any reason: Reason {
@@ -141,7 +141,7 @@ pub spec fn is_sound(remedy: Remedy, past: Past, field: Field, right: Value?) ->
   kind = field.format.kind
   match remedy {
     :recovered(bits) => right is some(meant) and is_same_value(meant.bits, meant.kind, bits, kind)
-    :measure(loss) => includes(loss.original, past.original_value(field.span), kind)
+    :lost(loss) => includes(loss.original, past.original_value(field.span), kind)
       and match loss.reason {
         :overwritten => loss.edited is none and right == held_at_first(past, field)
         :no_such_source => loss.edited is none
@@ -172,7 +172,7 @@ pub spec fn must_be_measured(
 
 pub spec fn explains_ranges(real: Layout, verdicts: [Verdict]) -> Bool {
   verdicts.size == real.fields.size and every index, field in real.fields {
-    if verdicts[index] is :damaged(:measure(loss)) | :missed(:measure(loss)) {
+    if verdicts[index] is :damaged(:lost(loss)) | :missed(:lost(loss)) {
       explains_range(loss, field)
     }
   }
@@ -331,13 +331,13 @@ pub spec fn fills_only_losses(
         measurement.index == index and measurement.values.size == 1
       }
 
-      if without is :damaged(:measure(_)) and has_one_value {
+      if without is :damaged(:lost(_)) and has_one_value {
         verdicts[index] is :measured(_) and was_measured(measurements, index, held)
       } else {
         verdicts[index] == without
           and held == match without {
             :damaged(:recovered(bits)) => bits
-            :damaged(:measure(_)) => field.safe else field.span.read(damaged)
+            :damaged(:lost(_)) => field.safe else field.span.read(damaged)
             else => field.span.read(damaged)
           }
       }
@@ -395,10 +395,10 @@ pub spec fn is_deserved(
 ) -> Bool {
   match outcome {
     :record_skipped => false
-    :not_asked_for => verdict is not :damaged(:measure(_)) | :missed(:measure(_))
-    :conflict => verdict is :damaged(:measure(_)) | :missed(:measure(_)) and values.size != 1
-    :needs_apply_missed => verdict is :missed(:measure(_)) and values.size == 1
-    :out_of_range | :written => verdict is :damaged(:measure(loss))
+    :not_asked_for => verdict is not :damaged(:lost(_)) | :missed(:lost(_))
+    :conflict => verdict is :damaged(:lost(_)) | :missed(:lost(_)) and values.size != 1
+    :needs_apply_missed => verdict is :missed(:lost(_)) and values.size == 1
+    :out_of_range | :written => verdict is :damaged(:lost(loss))
       and values.size == 1
       and (outcome is :written)
         == (format.kind is :bytes
@@ -439,8 +439,7 @@ pub spec fn never_passes_for_calibration(
     held = field.span.read(repaired)
     match findings.verdicts[index] {
       :damaged(:recovered(bits)) | :measured(bits) => held == bits
-      :damaged(:measure(_)) => not findings.is_ready()
-        and if field.safe is some(bits) { held == bits }
+      :damaged(:lost(_)) => not findings.is_ready() and if field.safe is some(bits) { held == bits }
       else => held == field.span.read(damaged)
     }
   }

@@ -79,7 +79,7 @@ pub fn Report.add(edit self, record: Str, damaged: [u8], findings: Findings) {
         @counts.missed += 1
         @add_recovered(record, field, damaged, bits, "no")
       }
-      :damaged(:measure(loss)) | :missed(:measure(loss)) => @add_loss(record, field, loss)
+      :damaged(:lost(loss)) | :missed(:lost(loss)) => @add_loss(record, field, loss)
     }
   }
 
@@ -175,7 +175,7 @@ fn Report.add_status(edit self, verdict: Verdict) {
       @counts.recoverable += 1
       @writer(:fields).write_cell("recoverable")
     }
-    :damaged(:measure(_)) => {
+    :damaged(:lost(_)) => {
       @counts.lost += 1
       @writer(:fields).write_cell("lost")
     }

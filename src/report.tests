@@ -11,9 +11,9 @@ test "each verdict goes in the files that it belongs in" {
     verdicts: [
       :untouched,
       :damaged(:recovered(ones)),
-      :damaged(:measure(Loss { reason: :overwritten, original: none, edited: none })),
+      :damaged(:lost(Loss { reason: :overwritten, original: none, edited: none })),
       :missed(:recovered(ones)),
-      :missed(:measure(Loss {
+      :missed(:lost(Loss {
         reason: :edit_lost,
         original: Range { low: 5, high: 5 },
         edited: range,
@@ -68,7 +68,7 @@ test "each verdict goes in the files that it belongs in" {
 test "a lost value, a missed edit, an undeclared byte or an unchanged setting holds a record back" {
   real = layout.parse("size 2\na 0 u8\nb 1 bytes 1")
   recovered = Remedy.recovered(List.filled(8, true))
-  lost = Remedy.measure(Loss { reason: :overwritten, original: none, edited: none })
+  lost = Remedy.lost(Loss { reason: :overwritten, original: none, edited: none })
   fine = Findings {
     verdicts: [:untouched, :untouched],
     undeclared: [],
@@ -128,7 +128,7 @@ test "large counts of measured values have commas" {
 
 test "a large count of safe values has commas" {
   real = layout.parse("size 1\na 0 bytes 1 safe 0x00")
-  lost = Remedy.measure(Loss { reason: :overwritten, original: none, edited: none })
+  lost = Remedy.lost(Loss { reason: :overwritten, original: none, edited: none })
   findings = Findings { verdicts: [:damaged(lost)], undeclared: [], unmatched: [], unchanged: [] }
   var report = Report(real)
   for number in 0..1000 { report.add("{number}", [0], findings) }

@@ -46,7 +46,8 @@ pub type Verdict =
   | damaged(Remedy)       // It's recoverable or lost, according to the remedy.
   | measured(List<Bool>)  // It was lost, and this value has been measured for it since.
 
-pub type Remedy = recovered(List<Bool>) | measure(Loss)
+// A lost value has to be measured again.
+pub type Remedy = recovered(List<Bool>) | lost(Loss)
 
 // `edited` bounds the value that the field's last edit was meant to give it. Bytes have no ranges.
 pub data Loss { reason: Reason, original: Range?, edited: Range? }
@@ -69,7 +70,7 @@ pub data Findings {
 pub fn Findings.is_ready(self) -> Bool {
   @undeclared.is_empty() and @unchanged.is_empty() and @verdicts.all(verdict => match verdict {
     :untouched | :damaged(:recovered(_)) | :measured(_) => true
-    :missed(_) | :damaged(:measure(_)) => false
+    :missed(_) | :damaged(:lost(_)) => false
   })
 }
 
@@ -107,7 +108,7 @@ pub fn triage(layouts: Layouts, damaged: [u8], edits: [Edit]) -> Findings {
   claim every past: Past {
     if past.explains(damaged, edits) {
       succeeds and every index, field in layouts.real.fields {
-        if result.verdicts[index] is :damaged(:measure(loss)) | :missed(:measure(loss)) {
+        if result.verdicts[index] is :damaged(:lost(loss)) | :missed(:lost(loss)) {
           must_be_measured(loss.reason, past, layouts, damaged, edits, field)
         }
       }
@@ -207,7 +208,7 @@ pub fn apply_missed(edit verdicts: [Verdict]) {
 // Returns the safe value that a field is to hold until it's measured, if it's lost and has one. A
 // field that an edit only missed gets none, since it still holds a value of its own.
 pub fn stand_in(field: Field, verdict: Verdict) -> [Bool]? {
-  if verdict is :damaged(:measure(_)) and field.safe is some(bits) { bits } else { none }
+  if verdict is :damaged(:lost(_)) and field.safe is some(bits) { bits } else { none }
 }
 
 // Writes each recovered, measured or safe value into its field. A lost field with no safe value is
@@ -392,7 +393,7 @@ fn remedy_for(layouts: Layouts, history: Replay, field: Field, intent: Intent?) 
   }
 
   claim every past: Past {
-    if history.is_true_of(past) and result is :measure(loss) {
+    if history.is_true_of(past) and result is :lost(loss) {
       right = meant_value(intent, past, layouts, field)
       match loss.reason {
         :overwritten | :edit_lost => any other: Past {
@@ -405,27 +406,27 @@ fn remedy_for(layouts: Layouts, history: Replay, field: Field, intent: Intent?) 
     }
   }
 
-  claim if result is :measure(loss) { explains_range(loss, field) }
+  claim if result is :lost(loss) { explains_range(loss, field) }
 
   original = original_value(history, field)
   meant = intent else {
-    bits = value.determined(original.bits) else return measure(:overwritten, original, none)
+    bits = value.determined(original.bits) else return lost_remedy(:overwritten, original, none)
     return :recovered(bits)
   }
 
   edited =
-    intended_value(layouts, history, meant) else return measure(:no_such_source, original, none)
+    intended_value(layouts, history, meant) else return lost_remedy(:no_such_source, original, none)
   bits = value.determined(edited.bits) else {
     range = edited.range()
     is_misfit = range is some(ends) and not field.format.can_hold_any(ends)
-    return measure(if is_misfit { :edit_does_not_fit } else { :edit_lost }, original, range)
+    return lost_remedy(if is_misfit { :edit_does_not_fit } else { :edit_lost }, original, range)
   }
 
   converted = edited.format.convert(bits, field.format)
-    else return measure(:edit_does_not_fit, original, edited.range())
+    else return lost_remedy(:edit_does_not_fit, original, edited.range())
   :recovered(converted)
 }
 
-fn measure(reason: Reason, original: Partial, edited: Range?) -> Remedy {
-  :measure(Loss { reason, original: original.range(), edited })
+fn lost_remedy(reason: Reason, original: Partial, edited: Range?) -> Remedy {
+  :lost(Loss { reason, original: original.range(), edited })
 }

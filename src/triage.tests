@@ -38,8 +38,7 @@ fn describe(verdict: Verdict, field: Field) -> Text {
 fn describe_remedy(remedy: Remedy, field: Field) -> Text {
   match remedy {
     :recovered(bits) => field.format.show(bits)
-    :measure(loss) =>
-      "{loss.reason.name}{bounds("was", loss.original)}{bounds("edited", loss.edited)}"
+    :lost(loss) => "{loss.reason.name}{bounds("was", loss.original)}{bounds("edited", loss.edited)}"
   }
 }
 
