@@ -3,8 +3,8 @@ import cli
 import io
 import ./edit_log { Edit, are_edits_of }
 import ./layout
-import ./measurements { Measurement, Measurements }
 import ./mistake { Mistake }
+import ./sheets { Measurement, Measurements }
 import ./triage { Layouts }
 
 // The run can't go ahead with these inputs.

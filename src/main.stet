@@ -4,7 +4,7 @@ import file_trees { TreeWriter }
 import io
 import system
 import ./inputs { Inputs, Skipped, Unusable }
-import ./measured
+import ./outcome { apply_measurements }
 import ./past { Past }
 import ./promises {
   can_be_repaired, explains_ranges, fills_only_losses, gives_outcomes, holds_back_unchanged,
@@ -202,7 +202,7 @@ fn repair_record(given: Inputs, name: Str, apply_missed: Bool, edit report: Repo
 
   if apply_missed { triage.apply_missed(edit findings.verdicts) }
   measurements = given.measurements_of(name)
-  outcomes = measured.apply(given.layouts.real, measurements, edit findings.verdicts)
+  outcomes = apply_measurements(given.layouts.real, measurements, edit findings.verdicts)
   report.add(name, damaged, findings)
   report.add_measured(name, measurements, outcomes)
   triage.repair(given.layouts.real, damaged, findings.verdicts)

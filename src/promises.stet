@@ -2,10 +2,10 @@
 // claims. Those that several rules use come first, and then each rule's, by its number in NOTES.md.
 import ./edit_log { Edit }
 import ./layout { Field, Layout }
-import ./measured { Outcome }
-import ./measurements { Measurement }
+import ./outcome { Outcome }
 import ./past { Past }
 import ./record_name { can_be_listed, can_be_saved }
+import ./sheets { Measurement }
 import ./span { are_apart, get_bit, have_same_places }
 import ./triage { Findings, Layouts, Loss, Reason, Remedy, Run, Unchanged, Unmatched, Verdict }
 import ./value { Format, Kind, fits, has_value_in, includes, is_same_value }

@@ -1,9 +1,9 @@
 // The CSV files and the summary that the service manager reads.
 import csv
 import ./layout { Field, Layout }
-import ./measured { Outcome }
-import ./measurements { Measurement }
+import ./outcome { Outcome }
 import ./record_name
+import ./sheets { Measurement }
 import ./triage { Findings, Loss, Run, Unchanged, Unmatched, Verdict, stand_in }
 import ./value { Range }
 

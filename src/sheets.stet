@@ -1,4 +1,4 @@
-// The values that technicians measured, as CSV with a row for each.
+// Reads the sheets: the values that technicians measured, as CSV with a row for each.
 //
 //   record    the name of the record's file
 //   field     a field of the real layout

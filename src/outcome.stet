@@ -1,8 +1,8 @@
 // Decides what becomes of each measured value. This follows the verdicts and isn't a clue for the
 // replay, since a scanner may have drifted from what its record once held.
 import ./layout { Layout }
-import ./measurements { Measurement, are_in_order }
 import ./promises { is_deserved, is_handled }
+import ./sheets { Measurement, are_in_order }
 import ./triage { Verdict }
 import ./value { Format }
 
@@ -17,7 +17,11 @@ pub table Outcome    | message: Str           | is_written: Bool {
 
 // Calls a field measured if its value is to be written, so that `triage.repair` writes it. Returns
 // each measurement's outcome. Any `triage.apply_missed` has to come first.
-pub fn apply(real: Layout, measurements: [Measurement], edit verdicts: [Verdict]) -> List<Outcome> {
+pub fn apply_measurements(
+  real: Layout,
+  measurements: [Measurement],
+  edit verdicts: [Verdict],
+) -> List<Outcome> {
   require verdicts.size == real.fields.size
   proved require are_in_order(measurements, real)
   claim result.size == measurements.size

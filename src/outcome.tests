@@ -7,7 +7,7 @@ fn Case.given(self, values: [Str], applies_missed: Bool = false) -> (Outcome, Li
   if applies_missed { triage.apply_missed(edit verdicts) }
 
   parsed = values.map(text => real.fields[0].format.parse(text) else panic("{text} doesn't fit"))
-  outcomes = apply(real, [Measurement { index: 0, values: parsed }], edit verdicts)
+  outcomes = apply_measurements(real, [Measurement { index: 0, values: parsed }], edit verdicts)
   (outcomes[0], triage.repair(real, @damaged, verdicts))
 }
 
