@@ -5,7 +5,7 @@ import server/scenarios { CommandResult, read_file, write_file }
 pub const sources = "--real real --wrong wrong --log log.csv"
 pub const given = "{sources} fleet"
 pub const repair = "{given} --out out"
-pub const measure = "{repair} --measured sheet.csv"
+pub const repair_with_sheet = "{repair} --measured sheet.csv"
 pub const sheet_header = "record,field,measured\n"
 
 // A machine with the two layouts, the log and these other files, each a path and its contents.

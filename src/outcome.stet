@@ -2,7 +2,7 @@
 // replay, since a scanner may have drifted from what its record once held.
 import ./layout { Layout }
 import ./promises { is_deserved, is_handled }
-import ./sheets { Measurement, are_in_order }
+import ./sheets { Measurement, are_in_layout_order }
 import ./triage { Verdict }
 import ./value { Format }
 
@@ -23,7 +23,7 @@ pub fn apply_measurements(
   edit verdicts: [Verdict],
 ) -> List<Outcome> {
   require verdicts.size == real.fields.size
-  proved require are_in_order(measurements, real)
+  proved require are_in_layout_order(measurements, real)
   claim result.size == measurements.size
   claim every position, measurement in measurements {
     is_handled(measurement, result[position], real, old verdicts, verdicts)

@@ -75,19 +75,20 @@ pub spec fn is_shared(real: Layout, setting: Field) -> Bool {
   }
 }
 
-// Whether a setting's bits are the real field's right value after some number of edits.
-pub spec fn is_in_order(layouts: Layouts, edits: [Edit], steps: Int, index: Size) -> Bool {
+// Whether the layouts agree on a setting, and on each that its value was copied through, after some
+// number of edits. Its bits are then the real field's right value.
+pub spec fn is_well_placed(layouts: Layouts, edits: [Edit], steps: Int, index: Size) -> Bool {
   setting = layouts.wrong.fields.get(index) else return false
   if not is_shared(layouts.real, setting) { return false }
   if not 0 < steps <= edits.size { return true }
   change = edits[steps - 1]
-  if change.target.index != index { return is_in_order(layouts, edits, steps - 1, index) }
+  if change.target.index != index { return is_well_placed(layouts, edits, steps - 1, index) }
   from = change.source else return true
-  is_in_order(layouts, edits, steps - 1, from.index)
+  is_well_placed(layouts, edits, steps - 1, from.index)
 }
 
 pub spec fn is_stray(layouts: Layouts, edits: [Edit], step: Size) -> Bool {
-  step < edits.size and not is_in_order(layouts, edits, step + 1, edits[step].target.index)
+  step < edits.size and not is_well_placed(layouts, edits, step + 1, edits[step].target.index)
 }
 
 // Whether a stray write reached any bit of a field.

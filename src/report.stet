@@ -200,8 +200,8 @@ fn Report.add_recovered(
 
 fn Report.add_loss(edit self, record: Str, field: Field, loss: Loss) {
   @counts.remeasure += 1
-  (original_low, original_high) = ends_of(loss.original)
-  (edited_low, edited_high) = ends_of(loss.edited)
+  (original_low, original_high) = range_cells(loss.original)
+  (edited_low, edited_high) = range_cells(loss.edited)
   @writer(:remeasure).write_row([
     record,
     field.name,
@@ -229,6 +229,7 @@ fn Report.add_unchanged(edit self, record: Str, setting: Unchanged) {
   @writer(:unchanged).write_row([record, setting.name, setting.value.show()])
 }
 
-fn ends_of(range: Range?) -> (Text, Text) {
+// Returns the cells for a range's low and high ends, which are blank if there's no range.
+fn range_cells(range: Range?) -> (Text, Text) {
   if range is some(known) { ("{known.low}", "{known.high}") } else { ("", "") }
 }

@@ -15,7 +15,7 @@ import ./record_name
 pub data Measurement { index: Size, values: List<List<Bool>> } where values.size >= 1
 
 // Whether each is for a field of this layout, in its order, and no two are for the same one.
-pub spec fn are_in_order(measurements: [Measurement], real: Layout) -> Bool {
+pub spec fn are_in_layout_order(measurements: [Measurement], real: Layout) -> Bool {
   every position, measurement in measurements {
     measurement.index < real.fields.size
       and every earlier in 0..position { measurements[earlier].index < measurement.index }
@@ -29,12 +29,12 @@ pub fn Measurements.new() -> Measurements { Measurements {} }
 
 // Returns a record's measurements, in the real layout's order.
 pub fn Measurements.of(self, record: Str, real: Layout) -> List<Measurement> {
-  claim are_in_order(result, real)
+  claim are_in_layout_order(result, real)
 
   by_field = @values.get(record) else return []
   var found = List<Measurement>()
   for index in 0..real.fields.size {
-    invariant are_in_order(found, real) and every earlier in found { earlier.index < index }
+    invariant are_in_layout_order(found, real) and every earlier in found { earlier.index < index }
 
     if by_field.get(index) is some(values) {
       found.push(Measurement { index, values: values.keys() })

@@ -9,10 +9,9 @@ import ./layout { Field, Layout }
 import ./past { Past }
 import ./promises {
   Value, are_longest, differ, ended_as_first_shown, explains_range, explains_ranges, held_at_first,
-  holds, is_edited, is_first_edit, is_in_a_run, is_in_order, is_last_edit, is_reached,
-  is_right_or_unknowable, is_shared, is_sound, is_stray, is_unmatched, lists_hit_bytes,
-  lists_unchanged, lists_unmatched, mentions_all_damage, must_be_measured, right_setting,
-  right_value,
+  holds, is_edited, is_first_edit, is_in_a_run, is_last_edit, is_reached, is_right_or_unknowable,
+  is_shared, is_sound, is_stray, is_unmatched, is_well_placed, lists_hit_bytes, lists_unchanged,
+  lists_unmatched, mentions_all_damage, must_be_measured, right_setting, right_value,
 }
 import ./replay { Replay }
 import ./span { Span, are_apart, get_bit, have_same_places, set_bit }
@@ -278,7 +277,7 @@ fn stray_spans(layouts: Layouts, edits: [Edit]) -> List<Span> {
   var holds_right_value = copy layouts.agrees, strays = Map<Size, Span>()
   for done, change in edits {
     invariant every index, is_right in holds_right_value {
-      is_right == is_in_order(layouts, edits, done, index)
+      is_right == is_well_placed(layouts, edits, done, index)
     }
 
     invariant every _, stray in strays {

@@ -2,7 +2,7 @@
 import io
 import server/scenarios { CommandResult, read_file, read_file_bytes, run_command, write_file }
 import ../main {
-  given, lines_of, measure, refusal, repair, sheet_header, swap_summary, with_files,
+  given, lines_of, refusal, repair, repair_with_sheet, sheet_header, swap_summary, with_files,
   with_lost_focus, with_swap,
 }
 
@@ -17,7 +17,7 @@ test "remeasure.csv will do as a sheet, once it has a column of measured values"
 
   files = [("fleet/one", "ABC"), ("fleet/two", "DEF"), ("fleet/three", "GHI"), ("sheet.csv", sheet)]
   with_lost_focus("one,gain\nthree,gain\n", files, () => {
-    expect run_command("{measure} --apply-missed") == CommandResult {
+    expect run_command("{repair_with_sheet} --apply-missed") == CommandResult {
       stdout: """
         3 records: 2 fields untouched, 2 recoverable, 1 lost, 1 measured
         1 value to measure again, in remeasure.csv
@@ -42,7 +42,7 @@ test "a value that's out of range is written, and pointed out" with scenarios {
       "sheet.csv",
       "measured,by,field,record\n17151,bench 2,focus,one\n17152,bench 2,focus,two\n",
     )
-    expect run_command(measure) == CommandResult {
+    expect run_command(repair_with_sheet) == CommandResult {
       stdout: """
         2 records: 2 fields untouched, 0 recoverable, 0 lost, 2 measured
         0 values to measure again, in remeasure.csv
@@ -100,7 +100,7 @@ test "a value for a field that no stray write reached needs --apply-missed" with
     "record,setting\none,gain\n",
     [("fleet/one", "AB"), ("sheet.csv", "{sheet_header}one,gain,70\n")],
     () => {
-      expect run_command(measure) == CommandResult {
+      expect run_command(repair_with_sheet) == CommandResult {
         exit_code: 1,
         stdout: """
           1 record: 2 fields untouched, 0 recoverable, 0 lost, 0 measured
@@ -136,7 +136,7 @@ test "a measurement doesn't recover a field that was meant to be its copy" with 
     "record,setting,copied_from\none,tilt,gain\none,dark,\n",
     [("fleet/one", "ABB"), ("sheet.csv", "{sheet_header}one,gain,70\n")],
     () => {
-      expect run_command("{measure} --apply-missed") == CommandResult {
+      expect run_command("{repair_with_sheet} --apply-missed") == CommandResult {
         stdout: """
           1 record: 0 fields untouched, 1 recoverable, 1 lost, 1 measured
           1 value to measure again, in remeasure.csv
@@ -159,7 +159,7 @@ test "a measured value leaves the rest of its byte alone" with scenarios {
     "record,setting\none,lamp\ntwo,fan\n",
     [("fleet/one", "AB"), ("fleet/two", "CD"), ("sheet.csv", "{sheet_header}one,tilt,-2\n")],
     () => {
-      expect run_command(measure) == CommandResult {
+      expect run_command(repair_with_sheet) == CommandResult {
         stdout: """
           2 records: 3 fields untouched, 0 recoverable, 0 lost, 1 measured
           0 values to measure again, in remeasure.csv
@@ -177,7 +177,11 @@ test "a measured value leaves the rest of its byte alone" with scenarios {
 
 test "a mistake in any sheet stops the run" with scenarios {
   with_lost_focus("one,gain\n", [("fleet/one", "ABC"), ("empty.csv", sheet_header)], () => {
-    command = each(measure, "{measure} --measured empty.csv", "--measured empty.csv {measure}")
+    command = each(
+      repair_with_sheet,
+      "{repair_with_sheet} --measured empty.csv",
+      "--measured empty.csv {repair_with_sheet}",
+    )
     expect run_command(command) == refusal("sheet.csv: no such file or folder")
     write_file("sheet.csv", "{sheet_header}one,focus,16961\none,gain,256\n")
     expect run_command(command)
@@ -190,7 +194,7 @@ test "a mistake in any sheet stops the run" with scenarios {
 
 test "the summary counts measured fields even if the sheet has no values" with scenarios {
   with_swap([("fleet/one", "AB"), ("sheet.csv", sheet_header)], () => {
-    expect run_command(measure)
+    expect run_command(repair_with_sheet)
       == CommandResult { stdout: swap_summary.replace("0 lost", "0 lost, 0 measured") }
   })
 }
@@ -205,7 +209,7 @@ test "a skipped record's values are listed in their place, whatever its fault" w
       "sheet.csv",
       "{sheet_header}z,gain,1\n{name},focus,3\n{name},focus,2\n{name},gain,4\n.a,gain,5\n",
     )
-    expect run_command(measure).exit_code == 1
+    expect run_command(repair_with_sheet).exit_code == 1
     expect lines_of("out/measured.csv")[1..] == [
       ".a,gain,5,not asked for",
       "{name},gain,4,record skipped",

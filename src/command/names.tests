@@ -6,8 +6,8 @@ import server/scenarios {
   CommandResult, main_host, read_file, read_file_bytes, run_command, write_file,
 }
 import ../main {
-  can_be_in_a_tree, lines_of, measure, one_ready, repair, sheet_header, swap_counts, with_fleet,
-  with_swap,
+  can_be_in_a_tree, lines_of, one_ready, repair, repair_with_sheet, sheet_header, swap_counts,
+  with_fleet, with_swap,
 }
 
 // Returns the text that stands for a file name with these bytes.
@@ -157,7 +157,7 @@ test "a log or a sheet may name a record that can't be listed, but only exactly"
     expect run_command(repair).exit_code == 2
 
     write_file("fleet/{named(name)}", "CD")
-    expect run_command(measure).exit_code == 1
+    expect run_command(repair_with_sheet).exit_code == 1
     expect lines_of("out/measured.csv")[1..] == [`M\xf4\x8f\xbb\xbc,dark,1,record skipped`]
   })
 }

@@ -2,7 +2,7 @@
 import io
 import server/scenarios { CommandResult, read_file, run_command, write_file }
 import ../main {
-  given, lines_of, measure, refusal, repair, sheet_header, with_files, with_lost_focus,
+  given, lines_of, refusal, repair, repair_with_sheet, sheet_header, with_files, with_lost_focus,
 }
 
 // The same damage as in `with_lost_focus`, where both real fields have safe values.
@@ -51,7 +51,7 @@ test "a lost field holds its safe value, and no other field does" with scenarios
 test "a measured value wins over a safe one, if it's written" with scenarios {
   with_safe_focus(() => {
     write_file("sheet.csv", "{sheet_header}one,focus,17000\nthree,focus,18500\nthree,focus,18501\n")
-    expect run_command("{measure} --apply-missed") == CommandResult {
+    expect run_command("{repair_with_sheet} --apply-missed") == CommandResult {
       exit_code: 1,
       stdout: """
         3 records: 2 fields untouched, 2 recoverable, 1 lost, 1 measured

@@ -10,10 +10,16 @@ spec fn held_after(past: Past, size: Int, edits: [Edit], steps: Int, field: Fiel
   }
 }
 
-// A setting that's in order holds its right value. Only its own edits write to its bits.
-proof fn in_order_is_right(past: Past, layouts: Layouts, edits: [Edit], steps: Size, index: Size) {
+// A setting that's well placed holds its right value. Only its own edits write to its bits.
+proof fn well_placed_is_right(
+  past: Past,
+  layouts: Layouts,
+  edits: [Edit],
+  steps: Size,
+  index: Size,
+) {
   require are_edits_of(edits, layouts.wrong), steps <= edits.size
-  require index < layouts.wrong.fields.size, is_in_order(layouts, edits, steps, index)
+  require index < layouts.wrong.fields.size, is_well_placed(layouts, edits, steps, index)
   decreases steps
   claim right_setting(past, layouts, edits, steps, index)
     == held_after(past, 8 * layouts.real.size, edits, steps, layouts.wrong.fields[index])
@@ -21,24 +27,24 @@ proof fn in_order_is_right(past: Past, layouts: Layouts, edits: [Edit], steps: S
   if steps > 0 {
     change = edits[steps - 1]
     if change.target.index != index {
-      in_order_is_right(past, layouts, edits, steps - 1, index)
+      well_placed_is_right(past, layouts, edits, steps - 1, index)
     } else if change.source is some(from) {
-      in_order_is_right(past, layouts, edits, steps - 1, from.index)
+      well_placed_is_right(past, layouts, edits, steps - 1, from.index)
     }
   }
 }
 
-// With no stray write to it, a setting on which the layouts agree stays in order.
-proof fn stays_in_order(layouts: Layouts, edits: [Edit], steps: Size, index: Size) {
+// With no stray write to it, a setting on which the layouts agree stays well placed.
+proof fn stays_well_placed(layouts: Layouts, edits: [Edit], steps: Size, index: Size) {
   require steps <= edits.size
   require index < layouts.wrong.fields.size, is_shared(layouts.real, layouts.wrong.fields[index])
   require every step in 0..steps {
     if edits[step].target.index == index { not is_stray(layouts, edits, step) }
   }
 
-  claim is_in_order(layouts, edits, steps, index)
+  claim is_well_placed(layouts, edits, steps, index)
 
-  if steps > 0 { stays_in_order(layouts, edits, steps - 1, index) }
+  if steps > 0 { stays_well_placed(layouts, edits, steps - 1, index) }
 }
 
 // A place that no edit wrote to keeps its original bit.
@@ -71,8 +77,8 @@ proof fn survives_unless_reached(
       and is_shared(layouts.real, layouts.wrong.fields[setting]) {
     prove have_same_places(field.span, layouts.wrong.fields[setting].span)
     prove layouts.wrong.fields[setting].span.covers(field.span.place_of(0))
-    stays_in_order(layouts, edits, edits.size, setting)
-    in_order_is_right(past, layouts, edits, edits.size, setting)
+    stays_well_placed(layouts, edits, edits.size, setting)
+    well_placed_is_right(past, layouts, edits, edits.size, setting)
   } else {
     // A write that isn't stray stays inside some other real field.
     prove every step in 0..edits.size { are_apart(edits[step].target.span, field.span) } by {
