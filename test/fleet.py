@@ -12,12 +12,18 @@ import random
 import subprocess
 import sys
 import time
-from collections import Counter, namedtuple
-from functools import cache
-from itertools import groupby, product
+from collections import Counter
+from itertools import product
 from pathlib import Path
 
-OVERHANG = 16  # The wrong layout has this many more bytes than the records do.
+from fleet_draws import (
+    draw_edits, draw_layout, draw_measured, draw_similar_layout, rng, spell, type_back,
+)
+from fleet_model import (
+    OVERHANG, Origin, agrees, damage, damage_if, origin_of, outcome_of, right_values, stray_bits,
+    unchanged_rows, undeclared_rows,
+)
+
 OVERWRITTEN = "overwritten"
 EDIT_LOST = "the edited value didn't survive"
 DOES_NOT_FIT = "the edited value doesn't fit the real field"
@@ -26,169 +32,12 @@ SHEETS = ["monday.csv", "tuesday.csv"]
 WRITTEN = ["written", "written out of range"]
 NOT_WRITTEN = ["not asked for", "conflict", "needs --apply-missed"]
 SAFE = ["safe value written", "safe value withheld", "no safe value"]
-rng = random.Random(1)
-
-
-class Field(namedtuple("Field", "name offset size order kind low width")):
-    def word(self, record):
-        return int.from_bytes(record[self.offset:self.offset + self.size], self.order)
-
-    def get(self, record):
-        return self.value_of(self.word(record) >> self.low)
-
-    def value_of(self, bits):
-        bits %= 1 << self.width
-        if self.kind == "bytes":
-            return "0x" + bits.to_bytes(self.size, self.order).hex()
-        return bits - (1 << self.width) if self.kind == "i" and bits >> (self.width - 1) else bits
-
-    def put(self, record, value):
-        bits = int(value, 16) if self.kind == "bytes" else value % (1 << self.width)
-        word = self.word(record) & ~(((1 << self.width) - 1) << self.low) | bits << self.low
-        record[self.offset:self.offset + self.size] = word.to_bytes(self.size, self.order)
-
-    @cache
-    def places(self):
-        """Returns a mask of the record for each of the field's bits, lowest first."""
-        records = [bytearray(self.offset + self.size) for _ in range(self.width)]
-        for bit, record in enumerate(records):
-            self.put(record, self.value_of(1 << bit))
-        return [int.from_bytes(record, "little") for record in records]
-
-    @cache
-    def mask(self):
-        return sum(self.places())
-
-    def can_hold(self, value):
-        if self.kind == "bytes":
-            return isinstance(value, str) and len(value) == 2 + 2 * self.size
-        return isinstance(value, int) and self.value_of(value) == value
-
-    def neighbors(self, value):
-        """Yields all the values that differ from this one in a single bit."""
-        bits = int(value, 16) if self.kind == "bytes" else value
-        return (self.value_of(bits ^ 1 << bit) for bit in range(self.width))
-
-    def line(self):
-        if self.kind == "bytes":
-            return f"{self.name} {self.offset} bytes {self.size}\n"
-        word = f"{self.kind}{8 * self.size}{self.order[0] + 'e' if self.size > 1 else ''}"
-        return f"{self.name} {self.offset} {word} bits {self.low}-{self.low + self.width - 1}\n"
-
-
-def draw_layout(size):
-    fields, offset = {}, 0
-    for name in rng.sample([f"f{n}" for n in range(100)], 100):
-        kind = rng.choice(["u", "u", "i", "i", "bytes"])
-        length = rng.choice([1, 2, 2, 3, 4, 8, rng.randint(1, 12 if kind == "bytes" else 8)])
-        if offset + length > size:
-            break
-        order = "big" if kind == "bytes" else rng.choice(["little", "big"])
-        low, spare = (0, 0) if kind == "bytes" else (rng.choice([0, 0, 3]), rng.choice([0, 0, 2]))
-        fields[name] = Field(name, offset, length, order, kind, low, 8 * length - low - spare)
-        offset += length
-    return fields
-
-
-def vary(field):
-    """Returns the field as a similar model might have it, and often just as it is."""
-    choices = [field, field]
-    if field.size <= 8:
-        whole = field._replace(low=0, width=8 * field.size)
-        choices += [whole._replace(kind="u"), whole._replace(kind="bytes", order="big")]
-    if field.kind != "bytes":
-        choices += [
-            field._replace(order="big" if field.order == "little" else "little"),
-            field._replace(kind="u" if field.kind == "i" else "i"),
-            field._replace(width=field.width - 1),
-        ]
-    if field.kind != "bytes" and field.size < 8:  # These are the same bits, in a longer word.
-        longer = field._replace(size=field.size + 1)
-        choices.append(longer._replace(low=field.low + 8) if field.order == "big" else longer)
-    return rng.choice(choices)
-
-
-def draw_similar_layout(real, size):
-    """Varies each field, swaps two names, and adds a copy of one field past the record's end."""
-    fields = [vary(field) for field in real.values()]
-    fields.append(rng.choice(fields)._replace(name="extra", offset=size))
-    a, b = rng.sample(list(real), 2)
-    names = [{a: b, b: a}.get(field.name, field.name) for field in fields]
-    return {name: field._replace(name=name) for name, field in zip(names, fields)}
-
-
-# `entered` is none for a copy. `beyond` is what the utility finds past the record's end.
-Edit = namedtuple("Edit", "target source entered beyond logs_old logs_new")
-
-
-def draw_edits(wrong):
-    edits, settings = [], list(wrong.values())
-    for target in rng.choices(settings, k=rng.randrange(20)):
-        source, entered = None, target.value_of(rng.getrandbits(target.width))
-        if rng.random() < 0.2:
-            alike = [s for s in settings if (s.kind, s.width) == (target.kind, target.width)]
-            source, entered = rng.choice(alike), None
-        logs_old, logs_new = rng.random() < 0.5, rng.random() < 0.5
-        edits.append(Edit(target, source, entered, rng.randbytes(OVERHANG), logs_old, logs_new))
-    return edits
-
-
-def type_back(name, original, edits):
-    """Now and then, adds edits that enter what some settings were first shown with."""
-    rng = random.Random(name)  # This leaves the other edits as they were.
-    if rng.random() > 0.2:
-        return edits
-    logged = [edit._replace(logs_old=True) for edit in edits]
-    shown = {row[0]: row[1] for row in reversed(damage(original, logged)[1])}
-    return edits + [
-        edit._replace(source=None, entered=shown[edit.target.name], logs_new=rng.random() < 0.5)
-        for edit in edits
-        if rng.random() < 0.5
-    ]
-
-
-def damage(original, edits):
-    """Returns all that the service manager gets to see: the damaged record and the log's rows."""
-    record, rows = bytearray(original), []
-    for target, source, entered, beyond, logs_old, logs_new in edits:
-        record[len(original):] = beyond
-        value = source.get(record) if source else entered
-        old, new = target.get(record) if logs_old else "", value if logs_new else ""
-        rows.append([target.name, old, new, source.name if source else ""])
-        target.put(record, value)
-    return bytes(record[:len(original)]), rows
-
-
-def right_values(real, original, edits):
-    """Returns what each setting would hold if the utility had used the real layout."""
-    right = {field.name: field.get(original) for field in real.values()}
-    for edit in edits:
-        right[edit.target.name] = right.get(edit.source.name) if edit.source else edit.entered
-    return right
-
-
-# Where a value came from: the edit at position `step`, or with none, a real field's original value.
-Origin = namedtuple("Origin", "field step")
-
-
-def origin_of(name, real, edits):
-    """Follows a setting's right value back through the copies. Returns none if it has none."""
-    for step, edit in reversed(list(enumerate(edits))):
-        if edit.target.name == name:
-            if not edit.source:
-                return Origin(edit.target, step)
-            name = edit.source.name
-    return Origin(real[name], None) if name in real else None
-
-
-def damage_if(origin, value, original, edits):
-    """Returns what `damage` would have, had the value at this origin been another."""
-    original, edits = bytearray(original), list(edits)
-    if origin.step is None:
-        origin.field.put(original, value)
-    else:
-        edits[origin.step] = edits[origin.step]._replace(entered=value)
-    return damage(original, edits)
+STATUSES = ["untouched", "recoverable", "lost"]
+REASONS = [OVERWRITTEN, EDIT_LOST, DOES_NOT_FIT, NO_SUCH_SOURCE]
+LISTED = ["undeclared", "unchanged", "unmatched with a value", "unmatched with none"]
+RESULTS = STATUSES + REASONS + LISTED + [f"missed and {status}" for status in STATUSES]
+RESULTS += WRITTEN + NOT_WRITTEN + SAFE + ["ready"]
+AGREED = [f"agreed and {status}" for status in STATUSES]
 
 
 def check_loss(row, field, right, real, original, edits, evidence):
@@ -247,45 +96,6 @@ def check_unmatched(row, real, original, edits):
     assert row["value"] == (str(right) if is_determined else ""), row
 
 
-def agrees(real, setting):
-    field = real.get(setting.name)
-    return field is not None and (field.kind, field.places()) == (setting.kind, setting.places())
-
-
-def unchanged_rows(name, real, wrong, original, edits):
-    """Follows the rule in README.md, from just the damaged record and the log's rows."""
-    damaged, log = damage(original, edits)
-    for setting in wrong.values():
-        rows = [row for row in log if row[0] == setting.name]
-        if not rows or setting.name not in real or agrees(real, setting):
-            continue
-        (_, shown, _, _), (_, _, written, source) = rows[0], rows[-1]
-        if written == "" and setting.mask() >> 8 * len(damaged) == 0:
-            written = setting.get(damaged + bytes(OVERHANG))
-        if shown != "" and not source and written == shown:
-            yield {"record": name, "setting": setting.name, "value": str(shown)}
-
-
-def stray_bits(real, edits):
-    """Returns a mask of the bits that stray writes reached."""
-    misplaced, mask = set(), 0
-    for target, source, *_ in edits:
-        has_bad_source = source and (source.name in misplaced or not agrees(real, source))
-        if has_bad_source or not agrees(real, target):
-            misplaced.add(target.name)
-            mask |= target.mask()
-        else:
-            misplaced.discard(target.name)
-    return mask
-
-
-def undeclared_rows(name, size, real, edits):
-    declared = sum(field.mask() for field in real.values())
-    hits = (stray_bits(real, edits) & ~declared).to_bytes(size + OVERHANG, "little")
-    runs = [list(run) for is_hit, run in groupby(range(size), lambda at: hits[at] != 0) if is_hit]
-    return [{"record": name, "first_byte": str(run[0]), "last_byte": str(run[-1])} for run in runs]
-
-
 def rows_of(path):
     with open(path, newline="") as file:
         return list(csv.DictReader(file))
@@ -296,36 +106,6 @@ def rows_by_field(path):
     by_field = {(row["record"], row["field"]): row for row in rows}
     assert len(by_field) == len(rows), f"no field is in {path} twice"
     return by_field
-
-
-def draw_measured(field, right, row, rng):
-    """Returns some values for a field. `row` is its row in remeasure.csv, if it has one."""
-    if rng.random() > (0.9 if row else 0.02):
-        return []
-    choices = [right, field.value_of(rng.getrandbits(field.width))]
-    if row and row["original_low"]:
-        ends = [int(row[column]) for column in list(row)[3:] if row[column]]
-        choices += [end + step for end in ends for step in (-1, 0, 1)]
-    return rng.choices([v for v in choices if field.can_hold(v)], k=rng.choice([1, 1, 1, 2, 3]))
-
-
-def spell(field, value, rng):
-    is_plain = field.kind == "bytes" or rng.random() < 0.5
-    return value if is_plain else hex(value % (1 << field.width))
-
-
-def outcome_of(field, value, values, row, may_write):
-    """Follows README's table, given the field's row from a run without --measured."""
-    if not row:
-        return "not asked for"
-    if len(values) > 1:
-        return "conflict"
-    if not may_write:
-        return "needs --apply-missed"
-    column = "edited" if row["edited_low"] else "original"
-    if field.kind == "bytes" or int(row[f"{column}_low"]) <= value <= int(row[f"{column}_high"]):
-        return "written"
-    return "written out of range"
 
 
 class Fleet:
@@ -563,13 +343,6 @@ def similar_fleet(number):
     real = draw_layout(40)
     return Fleet(f"similar-{number}", 40, real, draw_similar_layout(real, 40), 100)
 
-
-STATUSES = ["untouched", "recoverable", "lost"]
-REASONS = [OVERWRITTEN, EDIT_LOST, DOES_NOT_FIT, NO_SUCH_SOURCE]
-LISTED = ["undeclared", "unchanged", "unmatched with a value", "unmatched with none"]
-RESULTS = STATUSES + REASONS + LISTED + [f"missed and {status}" for status in STATUSES]
-RESULTS += WRITTEN + NOT_WRITTEN + SAFE + ["ready"]
-AGREED = [f"agreed and {status}" for status in STATUSES]
 
 count = int(sys.argv[1]) if sys.argv[1:] else 5000
 check_fleets([Fleet("large", 256, draw_layout(256), draw_layout(256 + OVERHANG), count)], RESULTS)
