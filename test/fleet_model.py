@@ -91,16 +91,6 @@ def origin_of(name, real, edits):
     return Origin(real[name], None) if name in real else None
 
 
-def damage_if(origin, value, original, edits):
-    """Returns what `damage` would have, had the value at this origin been another."""
-    original, edits = bytearray(original), list(edits)
-    if origin.step is None:
-        origin.field.put(original, value)
-    else:
-        edits[origin.step] = edits[origin.step]._replace(entered=value)
-    return damage(original, edits)
-
-
 def agrees(real, setting):
     field = real.get(setting.name)
     return field is not None and (field.kind, field.places()) == (setting.kind, setting.places())
@@ -119,16 +109,45 @@ def stray_bits(real, edits):
     return mask
 
 
-def undeclared_rows(name, size, real, edits):
+class Record:
+    """One record's true past, and what follows from it."""
+
+    def __init__(self, name, real, original, edits):
+        self.name, self.original, self.edits = name, original, edits
+        self.damaged, self.log = damage(original, edits)
+        self.right, self.strays = right_values(real, original, edits), stray_bits(real, edits)
+        self.edited = {edit.target.name for edit in edits}
+
+    def is_reached(self, field):
+        return field.mask() & self.strays != 0
+
+    def is_possible(self, origin, value):
+        """Whether the utility would have left the same record and log with this value there."""
+        if not origin.field.can_hold(value):
+            return False
+        original, edits = bytearray(self.original), list(self.edits)
+        if origin.step is None:
+            origin.field.put(original, value)
+        else:
+            edits[origin.step] = edits[origin.step]._replace(entered=value)
+        return damage(original, edits) == (self.damaged, self.log)
+
+    def determines(self, origin, value):
+        """Whether no bit of the true value at this origin could have been otherwise."""
+        return not any(self.is_possible(origin, other) for other in origin.field.neighbors(value))
+
+
+def undeclared_rows(record, real):
+    name, size = record.name, len(record.original)
     declared = sum(field.mask() for field in real.values())
-    hits = (stray_bits(real, edits) & ~declared).to_bytes(size + OVERHANG, "little")
+    hits = (record.strays & ~declared).to_bytes(size + OVERHANG, "little")
     runs = [list(run) for is_hit, run in groupby(range(size), lambda at: hits[at] != 0) if is_hit]
     return [{"record": name, "first_byte": str(run[0]), "last_byte": str(run[-1])} for run in runs]
 
 
-def unchanged_rows(name, real, wrong, original, edits):
+def unchanged_rows(record, real, wrong):
     """Follows the rule in README.md, from just the damaged record and the log's rows."""
-    damaged, log = damage(original, edits)
+    name, damaged, log = record.name, record.damaged, record.log
     for setting in wrong.values():
         rows = [row for row in log if row[0] == setting.name]
         if not rows or setting.name not in real or agrees(real, setting):
