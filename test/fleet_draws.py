@@ -3,7 +3,7 @@ import random
 
 from fleet_model import OVERHANG, Edit, Field, damage
 
-rng = random.Random(1)
+rng = random.Random(1)  # Every draw comes from here, so each run tries the same fleets.
 
 
 def draw_layout(size):
@@ -59,9 +59,8 @@ def draw_edits(wrong):
     return edits
 
 
-def type_back(name, original, edits):
+def type_back(original, edits):
     """Now and then, adds edits that enter what some settings were first shown with."""
-    rng = random.Random(name)  # This leaves the other edits as they were.
     if rng.random() > 0.2:
         return edits
     logged = [edit._replace(logs_old=True) for edit in edits]
@@ -73,7 +72,7 @@ def type_back(name, original, edits):
     ]
 
 
-def draw_measured(field, right, row, rng):
+def draw_measured(field, right, row):
     """Returns some values for a field. `row` is its row in remeasure.csv, if it has one."""
     if rng.random() > (0.9 if row else 0.02):
         return []
@@ -84,6 +83,6 @@ def draw_measured(field, right, row, rng):
     return rng.choices([v for v in choices if field.can_hold(v)], k=rng.choice([1, 1, 1, 2, 3]))
 
 
-def spell(field, value, rng):
+def spell(field, value):
     is_plain = field.kind == "bytes" or rng.random() < 0.5
     return value if is_plain else hex(value % (1 << field.width))

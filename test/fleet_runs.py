@@ -1,7 +1,6 @@
 """Writes a damaged fleet's files, runs $PROGRAM on them, and reads the results."""
 import csv
 import os
-import random
 import subprocess
 import time
 from pathlib import Path
@@ -27,9 +26,8 @@ class Fleet:
             lines = [field.line() for field in fields.values()]
             (self.folder / name).write_text(f"size {length}\n" + "".join(lines))
         for number in range(count):
-            name = f"{number}.bin"
-            original, edits = rng.randbytes(size), draw_edits(wrong)
-            edits = type_back(f"{folder}/{name}", original, edits)
+            name, original = f"{number}.bin", rng.randbytes(size)
+            edits = type_back(original, draw_edits(wrong))
             self.records[name] = Record(name, real, original, edits)
             (self.folder / "fleet" / name).write_bytes(self.records[name].damaged)
         rows = [[name, *row] for name, record in self.records.items() for row in record.log]
@@ -40,15 +38,14 @@ class Fleet:
 
         Most are for the fields in `asked`, which has the rows of a remeasure.csv.
         """
-        rng = random.Random(str(self.folder))  # This leaves the later fleets as they were.
         drawn, given = [], {}
         for name, record in self.records.items():
             for field in self.real.values():
                 right, row = record.right[field.name], asked.get((name, field.name))
-                drawn += [(name, field, value) for value in draw_measured(field, right, row, rng)]
+                drawn += [(name, field, value) for value in draw_measured(field, right, row)]
         rng.shuffle(drawn)
         for sheet, part in zip(SHEETS, (drawn[::2], drawn[1::2])):
-            rows = [[field.name, spell(field, value, rng), name] for name, field, value in part]
+            rows = [[field.name, spell(field, value), name] for name, field, value in part]
             write_csv(self.folder / sheet, ["field", "measured", "record"], rows)
             for name, field, value in part:
                 given.setdefault((name, field.name), {})[value] = True
@@ -56,12 +53,11 @@ class Fleet:
 
     def write_safe_layout(self, name, fields):
         """Copies a layout with a safe value for most of its fields, and returns those values."""
-        rng = random.Random(f"{self.folder}/{name}")  # This leaves the later fleets as they were.
         lines, safe = (self.folder / name).read_text().splitlines(), {}
         for number, field in enumerate(fields.values(), 1):
             if rng.random() < 0.7:
                 safe[field.name] = field.value_of(rng.getrandbits(field.width))
-                lines[number] += f" safe {spell(field, safe[field.name], rng)}"
+                lines[number] += f" safe {spell(field, safe[field.name])}"
         (self.folder / f"{name}-safe").write_text("\n".join(lines))
         return safe
 
