@@ -29,7 +29,8 @@
 - What's written past the end of a record is dropped, and undeclared.csv doesn't list it. What's read there
   could be anything. So a setting that runs past the end only ended as first shown if its last edit's `new`
   says so.
-- A copy from a setting that the real layout lacks has a right value if an earlier edit gave that setting one.
+- A copy from a setting that the real layout lacks has no right value, unless an earlier edit gave that
+  setting one. Without one, its target is listed to be measured again.
 
 **Values**
 - A recovered number is converted to the real field's width, sign and byte order. Bytes only fit a `bytes`
@@ -40,8 +41,8 @@
 - A logged, measured or safe number in hex is the raw bits, so 0xfe in an `i8` is -2.
 
 **The lists**
-- A field that an edit missed counts as untouched, even if it's listed to be measured again. With
-  `--apply-missed`, it counts as recoverable, lost or measured.
+- A missed edit whose value can't be recovered is listed to be measured again, though its field counts as
+  untouched. With `--apply-missed`, a field that an edit missed counts as recoverable, lost or measured.
 - undeclared.csv lists a byte whether or not its value changed.
 - In unmatched.csv, a value that was copied from a real field is shown in that field's type, even if the
   setting's is narrower.
@@ -67,4 +68,4 @@
 - In both, headings are exact, and a row with more or fewer cells than the header refuses the run, since
   there's no telling which cell is which. A sheet's ignored columns may share a name.
 - A measured value for a skipped record still has to be one that its field can hold.
-- A layout's size is below 4 GiB, and its lines may end in LF, CR LF or CR.
+- A layout's lines may end in LF, CR LF or CR.

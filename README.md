@@ -1,9 +1,23 @@
 # salvage
 
-A service utility built for another scanner model has edited a fleet's calibration records at the
-wrong offsets. `salvage` replays the logged edits symbolically, tracking where every bit came from.
-It sorts the real fields into untouched, recoverable and lost, and writes repaired records and a
-list of values to measure again.
+`salvage` repairs scanners' calibration records after a service utility has edited them with another
+model's layout, so that its values went to the wrong places. You give it both layouts, the damaged
+records and the utility's log. It replays the edits, tracking where every bit came from, and writes the
+repaired records, a list of the values to measure again, and a list of the records that are ready to load.
+
+This page uses a few words in a fixed sense.
+- A layout divides a record into named *fields*. The *real layout* is the one that the records have. The
+  *wrong layout* is the one that the utility assumed, and its fields are also called *settings*.
+- A real field's *right value* is the one that it would hold if the utility had used the real layout.
+- A write is *stray* unless both layouts give its setting the same bits and type. Even then, a copy from
+  another setting is stray if that one is misplaced, or holds a misplaced value.
+- A field is *untouched* if no stray write reached it. Otherwise it's *recoverable* if its right value can
+  be worked out and fits it, and *lost* if not.
+- An edit *missed* if it went elsewhere, and left its own field untouched and without the new value.
+
+## An example
+The folder example/ has four records, two layouts and a log. From the top of the project, build the
+program and repair them. The folder that `--out` names mustn't exist yet.
 
     stet build -o tmp/salvage
     tmp/salvage --real example/real.layout --wrong example/wrong.layout \
@@ -18,20 +32,22 @@ list of values to measure again.
 ```
 
 - In SC01, `gain` and `dark_offset` were written in each other's places, and both are put back.
-- In SC02, the new `gamma` landed on the low byte of `focus`, which was between 512 and 767.
+- In SC02, the new `gamma` landed on the low byte of `focus`. That's lost, but was between 512 and 767.
 - In SC03, the new `focus` landed on `motor_steps`, which the log's old value restores.
+- SC04 wasn't edited.
 
-The last two edits *missed*: their own fields were never written. Those fields stay as they are, and
-the values meant for them are listed. Add `--apply-missed` to have them written too.
+The edits of SC02 and SC03 missed. Their own fields stay as they are, and the values meant for them are
+listed. Add `--apply-missed` to have those written too.
 
-## Measuring what's lost
-1. **Run** it as above. tmp/repaired/remeasure.csv asks for SC02's `focus`. Until that's measured,
-   its repaired record holds the *safe value* from example/real.layout in place of the stray byte:
+Three steps finish the job.
+1. **Look up what's lost.** tmp/repaired/remeasure.csv asks for SC02's `focus`. Until that's measured,
+   its repaired record holds a harmless *safe value* from example/real.layout in place of the stray byte:
 
        focus        8   u16be  safe 600
 
-2. **Measure** each value, with the scanner started on its repaired record. Copy remeasure.csv, add a
-   `measured` column and fill it in, as in example/sheet.csv:
+2. **Measure each value,** with the scanner started on its repaired record. First read the [limits](#limits),
+   since not every record is safe to start. Copy remeasure.csv, add a `measured` column and fill it in. That
+   makes a *sheet*, like example/sheet.csv:
 
        record,field,reason,original_low,original_high,edited_low,edited_high,measured
        SC02.bin,focus,overwritten,512,767,,,640
@@ -51,35 +67,19 @@ the values meant for them are listed. Add `--apply-missed` to have them written 
 The measured 640 has taken the safe value's place. Load the records that ready.csv lists. Nothing is
 kept from one run to the next, so as more values come in, give `--measured` once for each sheet so far.
 
-## Settings that ended as first shown
-Someone may have typed the old values back, or saved a screen just as it was shown. The record is then
-healthy, and its repair would spoil it. The log can't tell whether such a value was meant, so
-unchanged.csv lists a record's setting if all of these hold:
-- It has a real field, and the layouts disagree on its place or type.
-- Its first edit has an `old`.
-- Its last edit isn't a copy, and wrote that same value, as its `new` or the record itself shows.
-
-The record is repaired as if the value was meant, but it isn't in ready.csv. Find out which it was:
-- **If the value was meant,** the repair is right. Load it from records/, once none of the other things
-  that keep a record out of ready.csv applies to it.
-- **If it wasn't,** don't load that repair. Take the record's rows for that setting out of the log, and run
-  again on the same damaged records. If another row copied from the setting between those edits, empty
-  that row's `copied_from` too, and check the value that its field gets by hand.
-
-Without the first edit's `old`, this isn't noticed, and a spoiled record can be called ready.
-
 ## What you supply
-Only `--measured` can be given more than once. Any other option that's repeated refuses the run, so
-join several logs into one, oldest first and with one header.
+Give `--real`, `--wrong`, `--log`, `--out` and the folder of records once each, since a second one refuses
+the run. If you have several logs, join them into one, oldest first and with one header. You can give
+`--measured` as often as you have sheets, and repeating `--apply-missed` makes no difference.
 
 **The records** are a folder with one binary file for each scanner. They're only read.
 
 Repairing a record twice can undo the repair, so an earlier run's results are refused. That's any
 folder named `records` that has fields.csv, recovered.csv, remeasure.csv and skipped.csv beside it,
-however its path is spelled. A copy that's kept elsewhere isn't noticed.
+however its path is spelled.
 
 **A layout** gives the record's size in bytes, and then a line for each field. Fields with the same
-name in both layouts are the same setting, in the same units.
+name in both layouts mean the same thing, in the same units.
 
     size 16
     serial       0     bytes  4
@@ -90,9 +90,8 @@ A number is unsigned (`u`) or two's complement (`i`): `u8`, `i8`, or 2 to 8 byte
 from `u16le` to `i64be`. Declare anything else, such as a float, as `bytes`, which get no range.
 Only declared fields are repaired. Other bits that a stray write reached stay as they were found, and
 their bytes are listed in undeclared.csv. To have them repaired, declare them as a field.
-Checksums aren't recalculated.
 
-Any field's line may end with `safe VALUE`, a harmless stand-in for the field while it's lost. It's
+Any field's line may end with `safe VALUE`, which stands in for the field while it's lost. It's
 read as in the log, and one that's missing or doesn't fit refuses the run. In the wrong layout it's
 checked, but has no effect. A lost field gets the whole value, even if some of its bits survived or
 the value is outside its range. It's still listed to be measured, and no CSV file or exit code changes.
@@ -110,8 +109,7 @@ are needed, but each value that you have can save a measurement.
 | `new` | the value that it wrote |
 | `copied_from` | the setting that it copied the value from, if nobody entered it |
 
-A value is decimal, or hex after `0x`. The log has to list every write, and the records have to be as
-the utility left them. A missing row, or a record that's already repaired, can't always be noticed.
+A value is decimal, or hex after `0x`.
 
 **A sheet** for `--measured` is CSV whose header has `record`, `field` and `measured`, in any order.
 Other columns are ignored, and so is a row whose `measured` is blank. Names and values are read as in
@@ -141,38 +139,73 @@ another field, even one that was meant to be its copy.
 | remeasure.csv | each value to measure again, and why. A number has the range of its original value, and of the edited value if there was one. If nothing in the edited range fits the real field, the reason says so, and a layout may be mistaken |
 | undeclared.csv | each run of bytes in which a stray write reached a bit that no real field declares, as decimal offsets |
 | unmatched.csv | each edited setting that has no real field of exactly that name, and the value that its last edit would have given it under the real layout. That's empty if there's none, or if any bit of it is undetermined |
-| unchanged.csv | each setting that ended as first shown, and that value in the wrong layout's type |
+| unchanged.csv | each setting that [ended as first shown](#settings-that-ended-as-first-shown), and that value in the wrong layout's type |
 | skipped.csv | each record that has the wrong size, isn't a file, contradicts the log or has a name that can't be saved or listed. It gets no repaired copy |
 | measured.csv | each different value that was given for a field, and its outcome |
 | ready.csv | each record that's ready to load: it isn't skipped, has no row in remeasure.csv, undeclared.csv or unchanged.csv, and has no missed edit left unwritten. A row in unmatched.csv doesn't hold it back |
 
+unmatched.csv and unchanged.csv give a record's settings in the wrong layout's order.
+
 A name can't be listed if it isn't UTF-8, or has one of the private characters U+10FE80 to U+10FEFF.
 skipped.csv spells out each such byte, as in `M\xfcller`. Rename the file, in the log too, and run again.
-
-The results get the usual permissions of new files, even if the records were private. CSV cells are
-exact and aren't escaped for a spreadsheet, which may round a number of over 15 digits, or run a name
-that starts with `=`.
 
 The exit code is 0 if every record was sorted, even with lost fields, 1 if some were skipped or a
 measured value wasn't written, 2 if the input can't be used, and 3 if the results couldn't be saved.
 If they were saved but the summary can't be printed, it's 101, or 141 for a closed pipe.
 
-100,000 records of 256 bytes, with about a million edits, took 12 seconds and 450 MB. Each bit
-that's written is traced, so one edit of a 1 MB `bytes` field takes a second or two and 800 MB.
-80 edits of a 64 KB field in one record, each with its `old` and `new`, take 2 seconds and 300 MB. Sheets
-with 1.6 million rows added 3 seconds and 300 MB to the large fleet.
+## Settings that ended as first shown
+Someone may have typed the old values back into the utility, or saved a screen just as it was shown. The
+record is then healthy, and its repair would spoil it. The log can't tell whether such a value was meant,
+so unchanged.csv lists a record's setting if all of these hold:
+- It has a real field, and the layouts disagree on its place or type.
+- Its first edit has an `old`.
+- Its last edit isn't a copy, and wrote that same value, as its `new` or the record itself shows.
+
+The record is repaired as if the value was meant, but it isn't in ready.csv. Find out which it was:
+- **If the value was meant,** the repair is right. Load it from records/, once none of the other things
+  that keep a record out of ready.csv applies to it.
+- **If it wasn't,** don't load that repair. Take the record's rows for that setting out of the log, and run
+  again on the same damaged records. If another row copied from the setting between those edits, empty
+  that row's `copied_from` too, and check the value that its field gets by hand.
+
+## Limits
+**It trusts what you give it.** The layouts have to be correct, the log has to list every write in order,
+and the records have to be as the utility left them. If not, even a ready record can be wrong.
+- A record that the log never mentions is taken as healthy and is ready, even if it's a backup copy of a
+  damaged one.
+- A log that's in the wrong order, or lacks a row, can't always be noticed.
+- A setting that ended as first shown isn't noticed unless its first edit has an `old`, so a record that
+  the repair has spoiled can be called ready.
+- Repaired records aren't recognized if they're read back from the scanners or copied elsewhere, if
+  remeasure.csv or another of the four files that mark them was moved away, or if a killed run left them.
+  They're then repaired twice.
+
+**It doesn't repair everything.**
+- A lost field with no safe value, and an undeclared byte that was hit, still hold stray bytes when the
+  scanner is started for measuring.
+- Checksums aren't recalculated.
+
+**Take care with its files.**
+- The results get the usual permissions of new files, even if the records were private.
+- CSV cells are exact and aren't escaped for a spreadsheet, which may round a number of over 15 digits, or
+  run a name that starts with `=`.
+
+**Large inputs take memory,** since each bit that's written is traced.
+- A layout's size has to be below 4 GiB.
+- 100,000 records of 256 bytes, with about a million edits, took 12 seconds and 450 MB. Sheets with 1.6
+  million rows added 3 seconds and 300 MB to that.
+- One edit of a 1 MB `bytes` field takes a second or two and 800 MB.
+- 80 edits of a 64 KB field in one record, each with its `old` and `new`, take 2 seconds and 300 MB.
 
 ## What's proved
 The proofs are about each record's repaired bits and the findings on it, before they're written to
-files. They take the layouts, log and sheets as they were read. They assume that the layouts are correct,
-that the log lists every write, and that the record is as the utility left it. If not, even a ready record
-can be wrong. They also take each entered value as meant.
+files. They take the layouts, log and sheets as they were read, and trust them as the limits above say.
+They also take each entered value as meant.
 
 A *past* is one way that the damaged record and the log could have come about: an original record, and
 the values that were entered. The rules hold for every past, even one that disagrees with what was
-measured. A field's *right* value is the one that it would hold if the utility had used the real layout,
-with each copy passing on the whole value, even from a field too narrow for it. A write is *stray* if the
-layouts disagree on its setting's place or type, or if it copies a misplaced value.
+measured. In working out a right value, each copy passes on the whole value, even from a field too narrow
+for it.
 
 **Recovering**
 - A recovered value is the right one. So a value that could have been either of two is never called
@@ -221,11 +254,12 @@ layouts disagree on its setting's place or type, or if it copies a misplaced val
 - The command only writes by saving a new folder, after finding that `--out` isn't inside the records'
   folder.
 
-The claims are in src/main.stet, most of them on `repair_record`. src/past.stet, src/promises.stet and
-src/measured.stet define their terms.
+The claims are in src/main.stet, each with the number of its rule in NOTES.md. src/promises.stet and
+src/past.stet define their terms.
 
 ## What's only tested
-- Reading the command line, and refusing an option that's repeated.
+These jobs and rules have tests, but no proof:
+- Reading the command line, and refusing a second layout, log or folder.
 - Reading the layouts and the log, and finding a record's file and its edits. It is proved that the
   fields that were read are inside the record and don't overlap, and that each edit names a setting of
   the wrong layout and a record that was found.
@@ -243,6 +277,7 @@ src/measured.stet define their terms.
 - That the results are whole or absent after a kill, a power loss, a disk error or a second run at
   the same time, in simulation.
 
+The tests in src/command/ run the whole command on a simulated machine.
 src/every_history.tests compares the findings on generated one-byte records with all of their
 possible histories. test/fleet.py damages fleets with wide fields, under layouts that are unrelated
 or nearly agree, and checks the built program's files with and without `--apply-missed`. Where a
