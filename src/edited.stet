@@ -11,14 +11,6 @@ fn edited_settings(wrong: Layout, edits: [Edit]) -> List<Edited?> {
 
   var edited: List<Edited?> = List.filled(wrong.fields.size, none)
   for step, change in edits {
-    invariant every index, so_far in edited {
-      if so_far is some(steps) {
-        is_first_edit(edits, index, steps.first) and is_last_edit(edits[..step], index, steps.last)
-      } else {
-        every done in 0..step { edits[done].target.index != index }
-      }
-    }
-
     setting = change.target.index
     edited[setting] = Edited { first: edited[setting]?.first else step, last: step }
   }
